@@ -1,0 +1,26 @@
+# Notes
+
+## Open questions about the spec
+
+- **Is a fact that carries over from last year known, or only likely?** We take it as known, so it
+  isn't asked again. But a stale "no" could hide a document, so the letter and the intake sheet
+  state each carried-over fact that could change the list, for the client to correct. A fact from
+  last year that doesn't carry over is left out of the clients file, and is unknown.
+- **Does naming one employer mean that there are no others?** We say no, since that would treat an
+  unknown as a no. A list stays open, and is asked about, until the preparer closes it.
+- **Is a question worth asking if it could only add a reason?** We say no, since the list of
+  documents wouldn't change. So "all of its reasons" means all that are known to apply.
+
+## Rules that must always hold
+
+1. A document is never left off my list because you didn't know something about me. It's dropped
+   only if no answers of mine could make it necessary.
+2. I'm told to bring a document only if I need it, whatever my remaining answers are.
+3. I'm asked a question only if its answer could change my list, and my answers to the
+   questionnaire are enough to settle that list.
+4. I'm never asked for, or asked about, a document that I've already handed in.
+5. Each document is on my list once, with every reason that's known to apply. One that's needed for
+   each employer or property is there once for each.
+6. (The preparer.) A mistake in my files stops the run, and never turns into a wrong letter.
+7. (The preparer.) The output folder holds the packs of one whole run, and a run never removes a
+   file that I put there.
