@@ -1,0 +1,30 @@
+// Conditions over facts that may be unknown, and what can be concluded from them.
+import ./diagram
+
+// Whom or what a fact is about.
+pub type Item =
+  | client
+  | named(number: Size, name: Text)  // an employer or a property, numbered within its list
+  | unnamed                          // one that the preparer hasn't heard of yet
+
+// Something that's either true or false of a client. The topic is the name of a fact, or the name
+// of a list, in which case the subject is whether the client has that item.
+pub data Subject { topic: Text, item: Item = :client }
+
+pub type Formula = fact(Subject) | opposite(Formula) | all_of(List<Formula>) | any_of(List<Formula>)
+
+// A subject that's missing from the map is unknown.
+pub type Known = Map<Subject, Bool>
+
+pub type Verdict = yes | no | depends_on(Set<Subject>)
+
+// This is exact, where the usual three-valued truth tables aren't: `a or not a` is true though `a`
+// is unknown, and `a or (a and b)` doesn't depend on `b`.
+pub fn decide(formula: Formula, known: Known) -> Verdict {
+  var graph = diagram.Diagram.new()
+  root = graph.add_formula(formula, known)
+  if root == diagram.yes { return :yes }
+  if root == diagram.no { return :no }
+
+  :depends_on(graph.subjects_under(root))
+}
