@@ -1,0 +1,63 @@
+// Reads a condition, such as `owns_home and not (sold_home or paid_off)`.
+import scan
+import ./logic { Formula, Subject }
+import ./source { Problem }
+
+pub const name_letters = ascii_set("abcdefghijklmnopqrstuvwxyz0123456789_")
+pub const operators: List<Text> = ["and", "or", "not"]
+
+// `resolve` says what a fact's name refers to.
+pub fn parse(text: Str, resolve: fn(Str) -> Subject fails Problem) -> Formula fails Problem {
+  var input = scan.new(text)
+  formula = parse_chain(edit input, resolve) catch TooDeep(_) {
+    fail Problem { message: "this condition is nested too deeply" }
+  }
+
+  if input.skip_to_token() is not none { fail expected("`and` or `or`", input) }
+  formula
+}
+
+// People disagree about what `a or b and c` means, so mixing the two needs parentheses.
+fn parse_chain(edit input: scan.Scanner, resolve: fn(Str) -> Subject fails Problem) -> Formula {
+  var parts: List<Formula> = [parse_term(edit input, resolve)], has_and = false, has_or = false
+  loop {
+    if input.eat_keyword("and", name_letters) {
+      has_and = true
+    } else if input.eat_keyword("or", name_letters) {
+      has_or = true
+    } else {
+      break
+    }
+
+    parts.push(parse_term(edit input, resolve))
+  }
+
+  if has_and and has_or {
+    fail Problem { message: "use parentheses to mix `and` with `or`" }
+  }
+
+  if has_and { :all_of(parts) } else if has_or { :any_of(parts) } else { parts.remove(0) }
+}
+
+fn parse_term(edit input: scan.Scanner, resolve: fn(Str) -> Subject fails Problem) -> Formula {
+  max_depth 200  // This only protects the stack.
+
+  if input.eat_keyword("not", name_letters) { return :opposite(parse_term(edit input, resolve)) }
+  if input.eat_token("(") {
+    inner = parse_chain(edit input, resolve)
+    if not input.eat_token(")") { fail expected("`)`", input) }
+    return inner
+  }
+
+  start = input
+  name = input.eat_word(name_letters)
+  if name.is_empty() or operators.has(name) { fail expected("a fact's name", start) }
+
+  :fact(resolve(name))
+}
+
+fn expected(what: Str, input: scan.Scanner) -> Problem {
+  rest = input.rest.trim()
+  place = if rest.is_empty() { "at the end of the condition" } else { "before `{rest}`" }
+  Problem { message: "expected {what} {place}" }
+}
