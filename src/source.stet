@@ -1,5 +1,4 @@
 // What the rules file and the clients file have in common: lines of the form `head: text`.
-import unicode
 
 // What's wrong with the line that's being read.
 pub data Problem { message: Text }
@@ -10,8 +9,8 @@ pub data Mistake { line: Int?, message: Text }
 // How reading a file fails. All of its mistakes are reported at once.
 pub data Mistakes { all: List<Mistake> }
 
-// Calls `read` with each line that isn't blank or a comment, and returns the problems that it had.
-// The line comes trimmed, with one space between its words.
+// Calls `read_line` with each line that isn't blank or a comment, and returns the problems that it
+// had. The line comes trimmed, with one space between its words.
 pub fn each_line(text: Str, read_line: fn(Int, Str) fails Problem) -> List<Mistake> {
   var mistakes = List<Mistake>()
   for index, raw in text.trim_prefix("\u{feff}").lines() {
@@ -58,5 +57,6 @@ pub fn parse_year(text: Str) -> Year {
   fail Problem { message: "a year has four digits, as in `year: 2026`" }
 }
 
-// Whether two things that a person typed name the same thing, whatever their capitals.
-pub fn is_same_name(a: Str, b: Str) -> Bool { unicode.name_key(a) == unicode.name_key(b) }
+pub fn missing(setting: Str) -> Mistakes {
+  Mistakes { all: [Mistake { line: none, message: "there's no `{setting}:` line" }] }
+}
