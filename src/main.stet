@@ -1,14 +1,15 @@
-// packs RULES
+// packs RULES CLIENTS
 import cli
 import io
 import system
+import ./clients
 import ./rules
 import ./source { Mistakes }
 
-// Checks a tax preparer's rules.
-data Options { rules: cli.File }
+// Checks a tax preparer's rules and clients.
+data Options { rules: cli.File, clients: cli.File }
 
-Options is cli.Cli { rules as "RULES" }
+Options is cli.Cli { rules as "RULES", clients as "CLIENTS" }
 
 // The ways that a run can fail. Each one holds what to tell the user.
 type Failure = mistakes(List<Text>) | read_failed(Text)
@@ -25,7 +26,8 @@ fn load<T: Owned>(file: cli.File, parse: fn(Str) -> T fails Mistakes) -> T {
 
 fn run(options: Options) {
   book = load(options.rules, text => rules.parse(text))
-  Console.print(book.documents.size.with_noun("document", "documents"))
+  everyone = load(options.clients, text => clients.parse(text, book))
+  Console.print(everyone.size.with_noun("client", "clients"))
 }
 
 fn report(exit_code: u8, messages: [Text]) -> u8 {

@@ -2,21 +2,27 @@
 import server/scenarios { CommandResult, run_command, write_file }
 
 const sample_rules: Str = embed "../examples/rules.txt"
+const sample_clients: Str = embed "../examples/clients.txt"
 
 fn with_tool(scene: fn()) {
-  scenarios.run(main, autostart: false, files: [("rules", sample_rules)], scene)
+  scenarios.run(
+    main,
+    autostart: false,
+    files: [("rules", sample_rules), ("clients", sample_clients)],
+    scene,
+  )
 }
 
-test "the sample rules are accepted" with scenarios {
+test "the sample files are accepted" with scenarios {
   with_tool(() => {
-    expect run_command("rules") == CommandResult { stdout: "15 documents\n" }
+    expect run_command("rules clients") == CommandResult { stdout: "3 clients\n" }
   })
 }
 
 test "mistakes name their file and line" with scenarios {
   with_tool(() => {
     write_file("bad", "year: 26\noffice\n")
-    expect run_command("bad") == CommandResult {
+    expect run_command("bad clients") == CommandResult {
       exit_code: 1,
       stderr: "packs: bad:1: a year has four digits, as in `year: 2026`\n"
         + "packs: bad:2: this line needs a colon\n",
@@ -26,7 +32,7 @@ test "mistakes name their file and line" with scenarios {
 
 test "a missing file, and help" with scenarios {
   with_tool(() => {
-    expect run_command("x")
+    expect run_command("rules x")
       == CommandResult { exit_code: 2, stderr: "packs: \"x\": no such file or folder\n" }
     expect run_command("--help").stdout.contains("usage")
   })

@@ -20,10 +20,10 @@ expect_text() {
 
 examples=$(dirname "$0")/../examples
 
-expect_exit 0 "$PROGRAM" "$examples/rules.txt"
-expect_text out '15 documents'
+expect_exit 0 "$PROGRAM" "$examples/rules.txt" "$examples/clients.txt"
+expect_text out '3 clients'
 
-expect_exit 2 "$PROGRAM" missing
+expect_exit 2 "$PROGRAM" missing missing
 expect_text err 'no such file or folder'
 
 expect_exit 0 "$PROGRAM" --help

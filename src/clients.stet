@@ -1,0 +1,183 @@
+// What the preparer knows about each client, checked against the rules.
+import unicode
+import ./logic { Item, Known, Subject }
+import ./rules { Rules, Topic }
+import ./source { Mistakes, Problem }
+
+pub data Client {
+  id: Text,
+  name: Text,
+  known: Known = Map(),
+  carried: Set<Subject> = Set(),              // the known facts that come from last year
+  items: Map<Text, Map<Text, Item>> = Map(),  // by list, and then by `unicode.name_key`
+  received: Set<Paper> = Set(),
+}
+
+// One thing to hand in, such as the W-2 from one employer.
+pub data Paper { document: Text, item: Item = :client }
+
+pub fn Client.named_items(self, list: Str) -> List<Item> {
+  if @items.get(list) is some(items) { items.values() } else { [] }
+}
+
+const carried_mark = "(carried over)"
+
+// An id names the client's folder, so it has no capitals, which some disks ignore.
+const id_letters = ascii_set("abcdefghijklmnopqrstuvwxyz0123456789_-")
+
+type Reader { has_year: Bool = false, drafts: Map<Text, Draft> = Map(), section: Section = :top }
+
+// The lines under a `client` line that had a mistake are skipped, as they belong to nobody.
+type Section = top | client(Text) | skipped
+
+// `stated` includes what was stated to be unknown, and `empty_lists` is those stated as `none`.
+type Draft { client: Client, stated: Set<Subject> = Set(), empty_lists: Set<Text> = Set() }
+
+pub fn parse(text: Str, book: Rules) -> List<Client> fails Mistakes {
+  var reader = Reader {}
+  mistakes = source.each_line(text, (_, line) => reader.read_line(line, book))
+  if not mistakes.is_empty() { fail Mistakes { all: mistakes } }
+  if not reader.has_year { fail source.missing("year") }
+
+  reader.drafts.map((_, draft) => draft.client)
+}
+
+fn Reader.read_line(edit self, line: Str, book: Rules) {
+  if line.starts_with("client ") { @section = :skipped }
+
+  (head, text) = source.split(line)
+  match head.words().list() {
+    ["year"] => {
+      // Otherwise last year's file would pass off its facts and received papers as this year's.
+      if source.parse_year(text) != book.year {
+        fail Problem { message: "these clients are for {text}, but the rules are for {book.year}" }
+      }
+
+      @has_year = true
+    }
+    ["client", id] => @add_client(id, source.required(text, "the client's name"))
+    ["client", ..] => fail Problem { message: "write a one-word id, as in `client lee: Ann Lee`" }
+    else => match @section {
+      :client(id) => @drafts[id].read_line(line, book)
+      :skipped => {}
+      :top => fail Problem { message: "this line belongs under a `client` line" }
+    }
+  }
+}
+
+fn Reader.add_client(edit self, id: Str, name: Str) {
+  if not id.bytes.all(byte => id_letters.has(byte)) {
+    fail Problem { message: "an id has only lower-case letters, digits, _ and -" }
+  }
+
+  if @drafts.has(id) { fail Problem { message: "there's already a client `{id}`" } }
+
+  @drafts[id] = Draft { client: Client { id, name } }
+  @section = :client(id)
+}
+
+fn Draft.read_line(edit self, line: Str, book: Rules) {
+  (head, text) = source.split(line)
+  if head == "received" {
+    return @add_received(source.required(text, "a document"), book)
+  }
+
+  (name, _) = head.cut_text(" for ")
+  topic = book.topics.get(name)
+    else fail Problem { message: "the rules have no fact or list `{name}`" }
+  if topic.kind is :list {
+    if head != name { fail Problem { message: "write `{name}: NAME`" } }
+    @add_to_list(name, text)
+  } else {
+    @add_fact(line, topic)
+  }
+}
+
+fn Draft.add_fact(edit self, line: Str, topic: Topic) {
+  var (head, text) = source.split(line)
+
+  // An item's name may have a colon in it, and an answer can't.
+  if head.contains(" for ") and line.cut_last(':') is (before, some(after)) {
+    head = before.trim()
+    text = after.trim()
+  }
+
+  (name, item_name) = head.cut_text(" for ")
+  (answer, is_carried) = without_mark(text)
+  value: Bool? = match answer.lower_ascii() {
+    "yes" => true
+    "no" => false
+    "unknown" | "" => none
+    else => fail Problem { message: "write yes, no or unknown, and perhaps {carried_mark}" }
+  }
+
+  list: Text? = if topic.kind is :item_fact(owner) { owner } else { none }
+  item = @find_item(name, list, item_name)
+  @state(Subject { topic: name, item }, value, is_carried)
+}
+
+fn Draft.add_to_list(edit self, list: Str, text: Str) {
+  (name, is_carried) = without_mark(text)
+  others = Subject { topic: list, item: :unnamed }
+  match name.lower_ascii() {
+    "unknown" | "" => @state(others, none, is_carried)
+    "no others" | "no other" => @state(others, false, is_carried)
+    "none" | "no" => {
+      @state(others, false, is_carried)
+      @empty_lists.add(list)
+    }
+    "yes" => fail Problem { message: "name each one on a line of its own, as `{list}: NAME`" }
+    else => {
+      edit items = @client.items.get_or_insert(list, Map())
+      key = unicode.name_key(name)
+      if items.has(key) { fail Problem { message: "`{name}` is listed twice" } }
+      item = Item.named(items.size, name)
+      items[key] = item
+      @state(Subject { topic: list, item }, true, is_carried)
+    }
+  }
+
+  if @empty_lists.has(list) and @client.items.has(list) {
+    fail Problem { message: "`{list}` is `none`, but one is named: did you mean `no others`?" }
+  }
+}
+
+fn Draft.add_received(edit self, text: Str, book: Rules) {
+  (name, item_name) = text.cut_text(" for ")
+  document = book.documents.get(name)
+    else fail Problem { message: "the rules have no document `{name}`" }
+  item = @find_item(name, document.list, item_name)
+  @client.received.add(Paper { document: name, item })
+}
+
+fn Draft.state(edit self, subject: Subject, value: Bool?, is_carried: Bool) {
+  if @stated.has(subject) {
+    fail Problem { message: "`{subject.topic}` is already answered above" }
+  }
+
+  @stated.add(subject)
+  if value is some(answer) {
+    @client.known[subject] = answer
+    if is_carried { @client.carried.add(subject) }
+  }
+}
+
+// Returns what the fact or document `name` is about. `list` is the one that it's declared for.
+fn Draft.find_item(self, name: Str, list: Text?, item_name: Str?) -> Item {
+  owner = list else {
+    if item_name is none { return :client }
+    fail Problem { message: "`{name}` takes no `for`, as a client has just one" }
+  }
+
+  wanted = item_name else fail Problem { message: "say which {owner}, as `{name} for NAME`" }
+  if @client.items.get(owner) is some(items) and items.get(unicode.name_key(wanted)) is some(item) {
+    return item
+  }
+
+  fail Problem { message: "there's no `{owner}: {wanted}` above, for this client" }
+}
+
+fn without_mark(text: Str) -> (Str, Bool) {
+  if not text.lower_ascii().ends_with(carried_mark) { return (text, false) }
+  (text[..text.size - carried_mark.size].trim(), true)
+}

@@ -1,0 +1,72 @@
+const sample_rules: Str = embed "../examples/rules.txt"
+
+// The first of `lines` is line 3.
+fn parse_ann(lines: Str) -> Client {
+  parse("year: 2026\nclient lee: Ann Lee\n{lines}", rules.parse(sample_rules))[0]
+}
+
+test "facts, items and received papers are read" {
+  client = parse_ann(`
+    owns_home: Yes (Carried over)
+    new_client: no
+    rental: Unit: 2 (carried over)
+    rental: no others
+    sold for UNIT: 2: no
+    received: photo_id
+    received: closing for unit: 2
+    `)
+  unit = Item.named(0, "Unit: 2")
+  expect client.known == Map.of_pairs([
+    (Subject { topic: "owns_home" }, true),
+    (Subject { topic: "new_client" }, false),
+    (Subject { topic: "rental", item: unit }, true),
+    (Subject { topic: "rental", item: :unnamed }, false),
+    (Subject { topic: "sold", item: unit }, false),
+  ])
+  expect client.carried
+    == Set.of([Subject { topic: "owns_home" }, Subject { topic: "rental", item: unit }])
+  expect client.received
+    == Set.of([Paper { document: "photo_id" }, Paper { document: "closing", item: unit }])
+}
+
+test "what's blank, unknown or left out stays unknown" {
+  client = parse_ann("owns_home:\nnew_client: unknown (carried over)\nrental: unknown\nemployer:")
+  expect client == Client { id: "lee", name: "Ann Lee" }
+}
+
+test "naming an employer doesn't rule out others" {
+  expect not parse_ann("employer: Acme").known.has(Subject { topic: "employer", item: :unnamed })
+}
+
+const wrong_lines: List<(Text, Text)> = [
+  ("year: 2025", "these clients are for 2025, but the rules are for 2026"),
+  ("client lee: Bo Lee\nnonsense: 1", "there's already a client `lee`"),
+  ("client ../x: X", "an id has only lower-case letters, digits, _ and -"),
+  ("client Bo Lee: X", "write a one-word id, as in `client lee: Ann Lee`"),
+  ("client bo:", "write the client's name after the colon"),
+  ("own_home: yes", "the rules have no fact or list `own_home`"),
+  ("owns_home: maybe", "write yes, no or unknown, and perhaps (carried over)"),
+  ("owns_home: yes: no", "write yes, no or unknown, and perhaps (carried over)"),
+  ("owns_home: yes\nowns_home: no", "`owns_home` is already answered above"),
+  ("owns_home for Elm: yes", "`owns_home` takes no `for`, as a client has just one"),
+  ("sold: yes", "say which rental, as `sold for NAME`"),
+  ("employer: Elm\nsold for Elm: yes", "there's no `rental: Elm` above, for this client"),
+  ("rental: yes", "name each one on a line of its own, as `rental: NAME`"),
+  ("rental for Elm: no", "write `rental: NAME`"),
+  ("rental: Élan\nrental: éLAN", "`éLAN` is listed twice"),
+  ("rental: none\nrental: Elm", "`rental` is `none`, but one is named: did you mean `no others`?"),
+  ("rental: Elm\nrental: none", "`rental` is `none`, but one is named: did you mean `no others`?"),
+  ("received: w9", "the rules have no document `w9`"),
+  ("employer: Acme\nreceived: w2", "say which employer, as `w2 for NAME`"),
+]
+
+test "each mistake is reported once" {
+  (lines, message) = each(wrong_lines)
+  expect parse_ann(lines) fails Mistakes { all } and all.map(one => one.message) == [message]
+}
+
+test "the file has to say its year, and whom a fact is about" {
+  book = rules.parse(sample_rules)
+  expect parse("client a: A", book) fails Mistakes { all } and all == source.missing("year").all
+  expect parse("year: 2026\nowns_home: no", book) fails Mistakes { all } and all[0].line == 2
+}
