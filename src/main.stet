@@ -2,17 +2,19 @@
 import cli
 import io
 import system
+import unicode
 import ./clients
+import ./packs
 import ./rules
 import ./source { Mistakes }
 
-// Checks a tax preparer's rules and clients.
+// Works out which documents each tax client has to bring, and what's left to ask them.
 data Options { rules: cli.File, clients: cli.File }
 
 Options is cli.Cli { rules as "RULES", clients as "CLIENTS" }
 
 // The ways that a run can fail. Each one holds what to tell the user.
-type Failure = mistakes(List<Text>) | read_failed(Text)
+type Failure = mistakes(List<Text>) | read_failed(Text) | write_failed(Text)
 
 fn load<T: Owned>(file: cli.File, parse: fn(Str) -> T fails Mistakes) -> T {
   text = io.read_text(file.path()) catch e { fail Failure.read_failed("{e}") }
@@ -27,7 +29,20 @@ fn load<T: Owned>(file: cli.File, parse: fn(Str) -> T fails Mistakes) -> T {
 fn run(options: Options) {
   book = load(options.rules, text => rules.parse(text))
   everyone = load(options.clients, text => clients.parse(text, book))
-  Console.print(everyone.size.with_noun("client", "clients"))
+  var rows: List<List<Text>> = [["Client", "To bring", "Undecided", "Received", "Questions"]]
+  for client in everyone {
+    pack = packs.plan(book, client)
+    counts = [
+      pack.needed_count(),
+      pack.undecided_count(),
+      pack.received_count(),
+      pack.questions.size,
+    ]
+    rows.push([client.id] + counts.map(count => "{count}"))
+  }
+
+  summary = unicode.format_table(rows, [:left, :right, :right, :right, :right])
+  io.write_stdout(summary) catch e { fail Failure.write_failed("{e}") }
 }
 
 fn report(exit_code: u8, messages: [Text]) -> u8 {
@@ -44,6 +59,7 @@ fn main() -> u8 {
     return match failure {
       :mistakes(messages) => report(1, messages)
       :read_failed(message) => report(2, [message])
+      :write_failed(message) => report(3, [message])
     }
   }
 

@@ -4,6 +4,14 @@ import server/scenarios { CommandResult, run_command, write_file }
 const sample_rules: Str = embed "../examples/rules.txt"
 const sample_clients: Str = embed "../examples/clients.txt"
 
+const sample_summary = """
+  Client     To bring  Undecided  Received  Questions
+  okafor            4          6         1          5
+  reyes             2         13         0         14
+  lindqvist         0          0         2          0
+
+  """
+
 fn with_tool(scene: fn()) {
   scenarios.run(
     main,
@@ -13,9 +21,9 @@ fn with_tool(scene: fn()) {
   )
 }
 
-test "the sample files are accepted" with scenarios {
+test "the summary counts each client's papers and questions" with scenarios {
   with_tool(() => {
-    expect run_command("rules clients") == CommandResult { stdout: "3 clients\n" }
+    expect run_command("rules clients") == CommandResult { stdout: sample_summary }
   })
 }
 

@@ -21,7 +21,7 @@ expect_text() {
 examples=$(dirname "$0")/../examples
 
 expect_exit 0 "$PROGRAM" "$examples/rules.txt" "$examples/clients.txt"
-expect_text out '3 clients'
+expect_text out 'lindqvist'
 
 expect_exit 2 "$PROGRAM" missing missing
 expect_text err 'no such file or folder'
