@@ -1,8 +1,8 @@
-const sample_rules: Str = embed "../examples/rules.txt"
+import ./samples
 
 // The first of `lines` is line 3.
 fn parse_ann(lines: Str) -> Client {
-  parse("year: 2026\nclient lee: Ann Lee\n{lines}", rules.parse(sample_rules))[0]
+  parse("year: 2026\nclient lee: Ann Lee\n{lines}", rules.parse(samples.rules_text))[0]
 }
 
 test "facts, items and received papers are read" {
@@ -66,7 +66,7 @@ test "each mistake is reported once" {
 }
 
 test "the file has to say its year, and whom a fact is about" {
-  book = rules.parse(sample_rules)
+  book = rules.parse(samples.rules_text)
   expect parse("client a: A", book) fails Mistakes { all } and all == source.missing("year").all
   expect parse("year: 2026\nowns_home: no", book) fails Mistakes { all } and all[0].line == 2
 }

@@ -1,8 +1,6 @@
 // These tests run the real main on a simulated machine.
 import server/scenarios { CommandResult, run_command, write_file }
-
-const sample_rules: Str = embed "../examples/rules.txt"
-const sample_clients: Str = embed "../examples/clients.txt"
+import ./samples
 
 const sample_summary = """
   Client     To bring  Undecided  Received  Questions
@@ -16,7 +14,7 @@ fn with_tool(scene: fn()) {
   scenarios.run(
     main,
     autostart: false,
-    files: [("rules", sample_rules), ("clients", sample_clients)],
+    files: [("rules", samples.rules_text), ("clients", samples.clients_text)],
     scene,
   )
 }
