@@ -7,6 +7,11 @@ pub type Item =
   | named(number: Size, name: Text)  // an employer or a property, numbered within its list
   | unnamed                          // one that the preparer hasn't heard of yet
 
+pub fn Item.name(self) -> Text {
+  :named(_, name) = self else panic("only a named item has a name")
+  name
+}
+
 // Something that's either true or false of a client. The topic is the name of a fact, or the name
 // of a list, in which case the subject is whether the client has that item.
 pub data Subject { topic: Text, item: Item = :client }

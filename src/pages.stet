@@ -8,16 +8,17 @@ pub type Block =
   | heading(Text)
   | paragraph(Text)
   | point(marker: Marker, text: Text, details: List<Text>)
+  | answer_boxes
+  | answer_lines
 
-pub type Marker = checkbox | bullet
+pub type Marker = checkbox | bullet | number(Int)
 
 const page_width = 78
 
 pub fn Page.plain_text(self) -> Text {
   var text = wrap(@office, "") + wrap(@title, "")
   for index, block in @blocks {
-    // A run of bullets is kept together.
-    if not (is_bullet(block) and index > 0 and is_bullet(@blocks[index - 1])) { text.add("\n") }
+    if index == 0 or has_gap(@blocks[index - 1], block) { text.add("\n") }
 
     match block {
       :heading(title) => {
@@ -30,18 +31,24 @@ pub fn Page.plain_text(self) -> Text {
         text.add(wrap(words, prefix))
         for detail in details { text.add(wrap(detail, " ".repeat(prefix.size))) }
       }
+      :answer_boxes => text.add("    [ ] Yes    [ ] No    [ ] Not sure\n")
+      :answer_lines => text.add("    {"_".repeat(page_width - 4)}\n")
     }
   }
 
   text
 }
 
-fn is_bullet(block: Block) -> Bool { block is :point(:bullet, _, _) }
+fn has_gap(above: Block, below: Block) -> Bool {
+  if below is :answer_boxes { return false }
+  not (above is :point(:bullet, _, _) and below is :point(:bullet, _, _))
+}
 
 fn Marker.plain_text(self) -> Text {
   match self {
     :checkbox => "[ ] "
     :bullet => "  - "
+    :number(number) => "{number}. ".pad_start(4)
   }
 }
 

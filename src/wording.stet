@@ -63,4 +63,4 @@ pub fn fill(text: Str, list: Text?, item: Item, client: Client) -> Text {
   })
 }
 
-fn spaced(name: Str) -> Text { name.replace("_", " ") }
+pub fn spaced(name: Str) -> Text { name.replace("_", " ") }
