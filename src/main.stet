@@ -1,17 +1,29 @@
-// packs RULES CLIENTS
+// packs RULES CLIENTS [--out FOLDER]
 import cli
+import error
 import io
 import system
 import unicode
-import ./clients
-import ./packs
-import ./rules
+import ./clients { Client }
+import ./intake
+import ./letter
+import ./output { Sheet }
+import ./packs { Pack }
+import ./pages { Page }
+import ./questionnaire
+import ./rules { Rules }
 import ./source { Mistakes }
 
-// Works out which documents each tax client has to bring, and what's left to ask them.
-data Options { rules: cli.File, clients: cli.File }
+// Writes each tax client's request letter, questionnaire and intake sheet.
+data Options {
+  rules: cli.File,  // the facts, lists and documents
+  clients: cli.File,  // what's known about each client
+  out: cli.File?,  // write the packs here; without it, only check the files and print the summary
+}
 
-Options is cli.Cli { rules as "RULES", clients as "CLIENTS" }
+Options is cli.Cli {
+  rules as "RULES", clients as "CLIENTS", out as "-o --out FOLDER"
+}
 
 // The ways that a run can fail. Each one holds what to tell the user.
 type Failure = mistakes(List<Text>) | read_failed(Text) | write_failed(Text)
@@ -26,23 +38,49 @@ fn load<T: Owned>(file: cli.File, parse: fn(Str) -> T fails Mistakes) -> T {
   }
 }
 
+fn sheets_for(pack: Pack, book: Rules, client: Client) -> List<Sheet> {
+  var named: List<(Text, Page)> = [
+    ("letter", letter.page(pack, book, client)),
+    ("intake", intake.page(pack, book, client)),
+  ]
+  if not pack.questions.is_empty() {
+    named.push(("questionnaire", questionnaire.page(pack, book, client)))
+  }
+
+  named.map(((name, page)) => Sheet { name: "{client.id}/{name}.txt", text: page.plain_text() })
+}
+
+fn summary_row(pack: Pack, client: Client) -> List<Text> {
+  counts = [pack.needed_count(), pack.undecided_count(), pack.received_count(), pack.questions.size]
+  [client.id] + counts.map(count => "{count}")
+}
+
+fn save(folder: cli.File, sheets: [Sheet]) {
+  output.save(folder.path(), sheets) catch e {
+    fail Failure.write_failed(match e {
+      output.ForeignFile(file) => "{folder} is unchanged, as {file.name} in it was added or edited "
+        + "by someone else: move that, or choose another folder"
+      io.Error(problem) => "couldn't save {folder}: {problem}"
+      error.Error(problem) => "couldn't save {folder}: {problem}"
+    })
+  }
+}
+
 fn run(options: Options) {
   book = load(options.rules, text => rules.parse(text))
   everyone = load(options.clients, text => clients.parse(text, book))
   var rows: List<List<Text>> = [["Client", "To bring", "Undecided", "Received", "Questions"]]
+  var sheets = List<Sheet>()
   for client in everyone {
     pack = packs.plan(book, client)
-    counts = [
-      pack.needed_count(),
-      pack.undecided_count(),
-      pack.received_count(),
-      pack.questions.size,
-    ]
-    rows.push([client.id] + counts.map(count => "{count}"))
+    rows.push(summary_row(pack, client))
+    sheets.append(sheets_for(pack, book, client))
   }
 
+  if options.out is some(folder) { save(folder, sheets) }
+
   summary = unicode.format_table(rows, [:left, :right, :right, :right, :right])
-  io.write_stdout(summary) catch e { fail Failure.write_failed("{e}") }
+  io.write_stdout(summary) catch e { fail Failure.write_failed("couldn't print the summary: {e}") }
 }
 
 fn report(exit_code: u8, messages: [Text]) -> u8 {

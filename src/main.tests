@@ -1,5 +1,7 @@
 // These tests run the real main on a simulated machine.
-import server/scenarios { CommandResult, run_command, write_file }
+import server/scenarios {
+  CommandResult, check_all_or_nothing, check_concurrent, read_file, run_command, write_file,
+}
 import ./samples
 
 const sample_summary = """
@@ -41,5 +43,74 @@ test "a missing file, and help" with scenarios {
     expect run_command("rules x")
       == CommandResult { exit_code: 2, stderr: "packs: \"x\": no such file or folder\n" }
     expect run_command("--help").stdout.contains("usage")
+  })
+}
+
+const write_all = "rules clients --out packs"
+
+// A client who's left out, and one with nothing left to ask.
+fn write_later_clients() {
+  (_, some(lindqvist)) = samples.clients_text.cut_text("Maja Lindqvist") else panic("she's there")
+  write_file("later", "year: 2026\nclient okafor: Ada Okafor{lindqvist}")
+}
+
+test "each client gets a folder, with a questionnaire only if there are questions" with scenarios {
+  with_tool(() => {
+    expect run_command(write_all) == CommandResult { stdout: sample_summary }
+    expect read_file("packs/okafor/letter.txt") == samples.sheet("okafor", letter.page)
+    expect read_file("packs/okafor/intake.txt") == samples.sheet("okafor", intake.page)
+    expect read_file("packs/reyes/questionnaire.txt") == samples.sheet("reyes", questionnaire.page)
+    expect read_file("packs/lindqvist/questionnaire.txt") is none
+  })
+}
+
+test "a second run leaves nothing of the first" with scenarios {
+  with_tool(() => {
+    write_later_clients()
+    expect run_command(write_all).exit_code == 0
+    expect run_command("rules later --out packs").exit_code == 0
+    expect read_file("packs/okafor/letter.txt") is some(text) and text.contains("nothing that we")
+    expect read_file("packs/okafor/questionnaire.txt") is none
+    expect read_file("packs/reyes/letter.txt") is none
+  })
+}
+
+test "a file that someone added or edited is never replaced" with scenarios {
+  name = each("notes.txt", "okafor/letter.txt", "okafor/scan.pdf", "lindqvist/questionnaire.txt")
+  with_tool(() => {
+    expect run_command(write_all).exit_code == 0
+    write_file("packs/{name}", "mine")
+    expect run_command(write_all) == CommandResult {
+      exit_code: 3,
+      stderr: "packs: packs is unchanged, as {name} in it was added or edited by someone else: "
+        + "move that, or choose another folder\n",
+    }
+
+    expect read_file("packs/{name}") == "mine"
+  })
+}
+
+test "one client's mistake stops every pack from being written" with scenarios {
+  with_tool(() => {
+    write_file("clients", samples.clients_text + "owns_hom: yes\n")
+    expect run_command(write_all).exit_code == 1
+    expect read_file("packs/okafor/letter.txt") is none
+  })
+}
+
+test "whatever fails, the folder has the old packs or the new ones" with scenarios {
+  with_tool(() => {
+    write_later_clients()
+    expect run_command("rules later --out packs").exit_code == 0
+    write_file("one", "year: 2026\nclient reyes: Tomás Reyes")
+    check_all_or_nothing("rules one --out packs")
+  })
+}
+
+test "two runs at once act as if one ran after the other" with scenarios {
+  with_tool(() => {
+    write_later_clients()
+    write_file("one", "year: 2026\nclient reyes: Tomás Reyes")
+    check_concurrent("rules one --out packs", "rules later --out packs", busy: ["it's busy"])
   })
 }

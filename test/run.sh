@@ -23,6 +23,20 @@ examples=$(dirname "$0")/../examples
 expect_exit 0 "$PROGRAM" "$examples/rules.txt" "$examples/clients.txt"
 expect_text out 'lindqvist'
 
+write_packs() { "$PROGRAM" "$examples/rules.txt" "$examples/clients.txt" "$@"; }
+
+expect_exit 0 write_packs --out packs
+expect_text packs/okafor/letter.txt 'Form W-2 from Bluebird Cafe'
+touch packs/okafor/.DS_Store
+expect_exit 0 write_packs --out packs/
+
+# Neither a link nor the working folder is replaced.
+ln -s ../out packs/link
+expect_exit 3 write_packs --out packs
+test -L packs/link
+expect_exit 3 write_packs --out .
+test -f packs/okafor/letter.txt
+
 expect_exit 2 "$PROGRAM" missing missing
 expect_text err 'no such file or folder'
 
