@@ -1,4 +1,4 @@
-// packs RULES CLIENTS [--out FOLDER]
+// packs RULES CLIENTS [--out FOLDER] [--html]
 import cli
 import error
 import io
@@ -10,6 +10,7 @@ import ./letter
 import ./output { Sheet }
 import ./packs { Pack }
 import ./pages { Page }
+import ./printing
 import ./questionnaire
 import ./rules { Rules }
 import ./source { Mistakes }
@@ -19,6 +20,7 @@ data Options {
   rules: cli.File,  // the facts, lists and documents
   clients: cli.File,  // what's known about each client
   out: cli.File?,  // write the packs here; without it, only check the files and print the summary
+  html: Bool,  // write pages to print from a browser, in place of plain text
 }
 
 Options is cli.Cli {
@@ -38,7 +40,7 @@ fn load<T: Owned>(file: cli.File, parse: fn(Str) -> T fails Mistakes) -> T {
   }
 }
 
-fn sheets_for(pack: Pack, book: Rules, client: Client) -> List<Sheet> {
+fn sheets_for(pack: Pack, book: Rules, client: Client, as_html: Bool) -> List<Sheet> {
   var named: List<(Text, Page)> = [
     ("letter", letter.page(pack, book, client)),
     ("intake", intake.page(pack, book, client)),
@@ -47,7 +49,13 @@ fn sheets_for(pack: Pack, book: Rules, client: Client) -> List<Sheet> {
     named.push(("questionnaire", questionnaire.page(pack, book, client)))
   }
 
-  named.map(((name, page)) => Sheet { name: "{client.id}/{name}.txt", text: page.plain_text() })
+  named.map(((name, page)) => {
+    if as_html {
+      Sheet { name: "{client.id}/{name}.html", text: printing.html(page).into_text() }
+    } else {
+      Sheet { name: "{client.id}/{name}.txt", text: page.plain_text() }
+    }
+  })
 }
 
 fn summary_row(pack: Pack, client: Client) -> List<Text> {
@@ -74,7 +82,7 @@ fn run(options: Options) {
   for client in everyone {
     pack = packs.plan(book, client)
     rows.push(summary_row(pack, client))
-    sheets.append(sheets_for(pack, book, client))
+    sheets.append(sheets_for(pack, book, client, options.html))
   }
 
   if options.out is some(folder) { save(folder, sheets) }

@@ -64,6 +64,15 @@ test "each client gets a folder, with a questionnaire only if there are question
   })
 }
 
+test "--html writes pages in place of text" with scenarios {
+  with_tool(() => {
+    expect run_command("{write_all} --html") == CommandResult { stdout: sample_summary }
+    expect read_file("packs/reyes/letter.html") is some(page)
+      and page.contains("<p>Dear Tomás Reyes,</p>")
+    expect read_file("packs/reyes/letter.txt") is none
+  })
+}
+
 test "a second run leaves nothing of the first" with scenarios {
   with_tool(() => {
     write_later_clients()
