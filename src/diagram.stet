@@ -1,6 +1,8 @@
 // A reduced, ordered binary decision diagram. Formulas with the same meaning get the same id, so
 // one that always holds is `yes`, and a subject that can't change the outcome is never tested.
-import ./logic { Formula, Known, Subject }
+import ./logic { Formula, Known, Subject, World, holds }
+
+part proofs/diagram
 
 // An id is one of these two outcomes, or the index of a node.
 pub const no = -2
@@ -16,11 +18,29 @@ pub type Diagram {
   ids: Map<Node, Int> = Map(),
   choices: Map<(Int, Int, Int), Int> = Map(),  // what `choose` has already worked out
 }
+  claim every level, subject in @subjects { @levels.get(subject) == level }
+  claim every subject, level in @levels {
+    0 <= level < @subjects.size and @subjects[level] == subject
+  }
+  claim is_ordered(@nodes, @subjects.size)
+  claim every id, node in @nodes { @ids.get(node) == id }
+  claim every node, id in @ids { 0 <= id < @nodes.size and @nodes[id] == node }
+  claim every key, id in @choices { is_choice(@nodes, @subjects, key.0, key.1, key.2, id) }
+
+pub spec fn Diagram.has(self, id: Int) -> Bool { no <= id < @nodes.size }
+
+// Whether following the world's answers from `id` leads to `yes`.
+pub spec fn Diagram.value(self, id: Int, world: World) -> Bool {
+  follow(@nodes, @subjects, id, world)
+}
 
 pub fn Diagram.new() -> Diagram { Diagram {} }
 
 // Returns the id of what's left of the formula once the known facts are filled in.
 pub fn Diagram.add_formula(edit self, formula: Formula, known: Known) -> Int {
+  claim @has(result) and grows(old self, self)
+  claim every world: World { @value(result, world) == holds(formula, known, world) }
+
   match formula {
     :fact(subject) => {
       if known.get(subject) is some(value) {
@@ -36,7 +56,12 @@ pub fn Diagram.add_formula(edit self, formula: Formula, known: Known) -> Int {
     }
     :all_of(parts) => {
       var whole = yes
-      for part in parts {
+      for at, part in parts {
+        invariant @has(whole) and grows(old self, self)
+        invariant every world: World {
+          @value(whole, world) == every done in parts[..at] { holds(done, known, world) }
+        }
+
         id = @add_formula(part, known)
         whole = @choose(id, whole, no)
       }
@@ -45,7 +70,12 @@ pub fn Diagram.add_formula(edit self, formula: Formula, known: Known) -> Int {
     }
     :any_of(parts) => {
       var whole = no
-      for part in parts {
+      for at, part in parts {
+        invariant @has(whole) and grows(old self, self)
+        invariant every world: World {
+          @value(whole, world) == any done in parts[..at] { holds(done, known, world) }
+        }
+
         id = @add_formula(part, known)
         whole = @choose(id, yes, whole)
       }
@@ -75,24 +105,45 @@ pub fn Diagram.subjects_under(self, root: Int) -> Set<Subject> {
 // A new subject goes above all the others. That keeps subjects that are used together next to each
 // other, and lets one more employer or property be added without rebuilding what's below it.
 fn Diagram.add_subject(edit self, subject: Subject) -> Int {
+  claim 0 <= result < @subjects.size and @subjects[result] == subject
+  claim grows(old self, self)
+
   if @levels.get(subject) is some(level) { return level }
 
   @levels[subject] = @subjects.size
   @subjects.push(subject)
+  proof all_ids_keep_their_meaning(old @nodes, old @subjects, @nodes, @subjects)
   @subjects.size - 1
 }
 
 fn Diagram.add_node(edit self, node: Node) -> Int {
+  proved require @has(node.if_yes) and @has(node.if_no) and 0 <= node.level < @subjects.size
+  proved require height(@nodes, node.if_yes) < node.level
+    and height(@nodes, node.if_no) < node.level
+
+  claim @has(result) and height(@nodes, result) <= node.level and grows(old self, self)
+  claim every world: World {
+    @value(result, world) == @value(
+      if world.truths.has(@subjects[node.level]) { node.if_yes } else { node.if_no },
+      world,
+    )
+  }
+
   if node.if_yes == node.if_no { return node.if_yes }
   if @ids.get(node) is some(id) { return id }
 
   @ids[node] = @nodes.size
   @nodes.push(node)
+  proof all_ids_keep_their_meaning(old @nodes, old @subjects, @nodes, @subjects)
   @nodes.size - 1
 }
 
 // Returns the id of "if `condition` then `first`, else `second`".
 fn Diagram.choose(edit self, condition: Int, first: Int, second: Int) -> Int {
+  proved require @has(condition) and @has(first) and @has(second)
+
+  claim is_choice(@nodes, @subjects, condition, first, second, result) and grows(old self, self)
+
   if condition == yes or first == second { return first }
   if condition == no { return second }
   if @choices.get((condition, first, second)) is some(id) { return id }

@@ -23,9 +23,29 @@ pub type Known = Map<Subject, Bool>
 
 pub type Verdict = yes | no | depends_on(Set<Subject>)
 
+// One way that the unknown facts could turn out: the set of those that are true.
+pub spec data World { truths: SpecSet<Subject> }
+
+pub spec fn holds(formula: Formula, known: Known, world: World) -> Bool {
+  match formula {
+    :fact(subject) => known.get(subject) else world.truths.has(subject)
+    :opposite(inner) => not holds(inner, known, world)
+    :all_of(parts) => every part in parts { holds(part, known, world) }
+    :any_of(parts) => any part in parts { holds(part, known, world) }
+  }
+}
+
 // This is exact, where the usual three-valued truth tables aren't: `a or not a` is true though `a`
 // is unknown, and `a or (a and b)` doesn't depend on `b`.
 pub fn decide(formula: Formula, known: Known) -> Verdict {
+  claim if result is :yes {
+    every world: World { holds(formula, known, world) }
+  }
+
+  claim if result is :no {
+    every world: World { not holds(formula, known, world) }
+  }
+
   var graph = diagram.Diagram.new()
   root = graph.add_formula(formula, known)
   if root == diagram.yes { return :yes }
