@@ -1,6 +1,6 @@
 // A reduced, ordered binary decision diagram. Formulas with the same meaning get the same id, so
 // one that always holds is `yes`, and a subject that can't change the outcome is never tested.
-import ./logic { Formula, Known, Subject, World, holds }
+import ./logic { Formula, Known, Subject, World, agree_on, holds }
 
 part proofs/diagram
 
@@ -87,16 +87,57 @@ pub fn Diagram.add_formula(edit self, formula: Formula, known: Known) -> Int {
 
 // Returns the subjects that are tested on some path from the root.
 pub fn Diagram.subjects_under(self, root: Int) -> Set<Subject> {
+  proved require @has(root)
+
+  claim root < 0 or not result.is_empty()
+  claim every subject in result {
+    any world: World {
+      @value(root, world.answering(subject, true)) != @value(root, world.answering(subject, false))
+    }
+  }
+
+  claim every a: World {
+    every b: World {
+      if agree_on(result, a, b) { @value(root, a) == @value(root, b) }
+    }
+  }
+
   var found = Set<Subject>(), reached = Set<Int>()
   reached.add(root)
 
   // A node comes after its branches, so one pass from the end reaches them all.
   for id in reverse 0..@nodes.size {
+    invariant reached.has(root)
+    invariant is_closed(@nodes, @subjects, reached, found, id)
+    invariant every subject in found { tests(@nodes, @subjects, root, subject) }
+    invariant every below in reached {
+      every subject: Subject {
+        if tests(@nodes, @subjects, below, subject) { tests(@nodes, @subjects, root, subject) }
+      }
+    }
+
     if not reached.has(id) { continue }
     node = @nodes[id]
     found.add(@subjects[node.level])
     reached.add(node.if_yes)
     reached.add(node.if_no)
+  }
+
+  prove root < 0 or found.has(@subjects[@nodes[root].level])
+  prove every subject in found {
+    any world: World {
+      @value(root, world.answering(subject, true)) != @value(root, world.answering(subject, false))
+    }
+  } by {
+    tested_subject_sways(self, root, subject)
+  }
+
+  prove every a: World {
+    every b: World {
+      if agree_on(found, a, b) { @value(root, a) == @value(root, b) }
+    }
+  } by {
+    found_subjects_settle(self, reached, found, root, a, b)
   }
 
   found

@@ -26,6 +26,10 @@ pub type Verdict = yes | no | depends_on(Set<Subject>)
 // One way that the unknown facts could turn out: the set of those that are true.
 pub spec data World { truths: SpecSet<Subject> }
 
+pub spec fn World.answering(self, subject: Subject, value: Bool) -> World {
+  World { truths: if value { @truths.with_key(subject) } else { @truths.without(subject) } }
+}
+
 pub spec fn holds(formula: Formula, known: Known, world: World) -> Bool {
   match formula {
     :fact(subject) => known.get(subject) else world.truths.has(subject)
@@ -35,19 +39,51 @@ pub spec fn holds(formula: Formula, known: Known, world: World) -> Bool {
   }
 }
 
+pub spec fn is_certain(formula: Formula, known: Known) -> Bool {
+  every world: World { holds(formula, known, world) }
+}
+
+pub spec fn is_ruled_out(formula: Formula, known: Known) -> Bool {
+  every world: World { not holds(formula, known, world) }
+}
+
+// For some answers to everything else, the answer about this subject changes the outcome.
+pub spec fn matters(formula: Formula, known: Known, subject: Subject) -> Bool {
+  any world: World {
+    holds(formula, known, world.answering(subject, true))
+      != holds(formula, known, world.answering(subject, false))
+  }
+}
+
+pub spec fn agree_on(subjects: Set<Subject>, a: World, b: World) -> Bool {
+  every subject in subjects { a.truths.has(subject) == b.truths.has(subject) }
+}
+
+// Each of these subjects matters, and together their answers settle the outcome.
+pub spec fn turns_on(formula: Formula, known: Known, subjects: Set<Subject>) -> Bool {
+  (every subject in subjects { matters(formula, known, subject) }) and every a: World {
+    every b: World {
+      if agree_on(subjects, a, b) { holds(formula, known, a) == holds(formula, known, b) }
+    }
+  }
+}
+
 // This is exact, where the usual three-valued truth tables aren't: `a or not a` is true though `a`
 // is unknown, and `a or (a and b)` doesn't depend on `b`.
 pub fn decide(formula: Formula, known: Known) -> Verdict {
-  claim if result is :yes {
-    every world: World { holds(formula, known, world) }
-  }
-
-  claim if result is :no {
-    every world: World { not holds(formula, known, world) }
+  claim (result is :yes) == is_certain(formula, known)
+  claim (result is :no) == is_ruled_out(formula, known)
+  claim if result is :depends_on(subjects) {
+    not subjects.is_empty() and turns_on(formula, known, subjects)
   }
 
   var graph = diagram.Diagram.new()
   root = graph.add_formula(formula, known)
+
+  // There is at least one world, so nothing is both certain and ruled out.
+  spec blank = World { truths: SpecSet() }
+  prove graph.value(root, blank) == holds(formula, known, blank)
+
   if root == diagram.yes { return :yes }
   if root == diagram.no { return :no }
 
