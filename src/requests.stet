@@ -1,6 +1,6 @@
 // Expands the rules for one client: a request for each paper that they could have to bring.
 import ./clients { Client, Paper }
-import ./logic { Formula, Item, Subject }
+import ./logic { Formula, Item, Known, Subject, World, holds }
 import ./rules { Document, Reason, Rules }
 
 // A paper is needed if any of its grounds holds.
@@ -9,7 +9,15 @@ pub data Request { paper: Paper, grounds: List<Ground> }
 // A reason from the rules, applied to one item or to the client.
 pub data Ground { reason: Reason, item: Item, formula: Formula }
 
-pub fn Request.formula(self) -> Formula { :any_of(@grounds.map(ground => ground.formula)) }
+pub fn Request.formula(self) -> Formula {
+  claim every known: Known {
+    every world: World {
+      holds(result, known, world) == any ground in @grounds { holds(ground.formula, known, world) }
+    }
+  }
+
+  :any_of(@grounds.map(ground => ground.formula))
+}
 
 pub fn expand(book: Rules, client: Client) -> List<Request> {
   var requests = List<Request>()
