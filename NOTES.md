@@ -21,6 +21,6 @@
 4. I'm never asked for, or asked about, a document that I've already handed in.
 5. Each document is on my list once, with every reason that's known to apply. One that's needed for
    each employer or property is there once for each.
-6. (The preparer.) A mistake in my files stops the run, and never turns into a wrong letter.
+6. (The preparer.) A line of mine that can't be understood stops the run. It's never skipped.
 7. (The preparer.) The output folder holds the packs of one whole run, and a run never removes a
    file that I put there.

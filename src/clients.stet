@@ -22,6 +22,11 @@ pub fn Client.named_items(self, list: Str) -> List<Item> {
 
 const carried_mark = "(carried over)"
 
+// Almost anything can be an item's name, so these would otherwise be printed as part of one.
+const mistyped_marks: List<Text> = [
+  "carried over", "(carried", "carry over", "carryover", "last year",
+]
+
 // An id names the client's folder, so it has no capitals, which some disks ignore.
 const id_letters = ascii_set("abcdefghijklmnopqrstuvwxyz0123456789_-")
 
@@ -119,7 +124,7 @@ fn Draft.add_fact(edit self, line: Str, topic: Topic) {
 fn Draft.add_to_list(edit self, list: Str, text: Str) {
   (name, is_carried) = without_mark(text)
   others = Subject { topic: list, item: :unnamed }
-  match name.lower_ascii() {
+  match name.lower_ascii().trim_suffix(".") {
     "unknown" | "" => @state(others, none, is_carried)
     "no others" | "no other" => @state(others, false, is_carried)
     "none" | "no" => {
@@ -127,7 +132,12 @@ fn Draft.add_to_list(edit self, list: Str, text: Str) {
       @empty_lists.add(list)
     }
     "yes" => fail Problem { message: "name each one on a line of its own, as `{list}: NAME`" }
+    "n/a" | "?" | "not sure" => fail Problem { message: "write a name, none, no others or unknown" }
     else => {
+      if mistyped_marks.any(mark => name.lower_ascii().contains(mark)) {
+        fail Problem { message: "to mark this as last year's, end the line with {carried_mark}" }
+      }
+
       edit items = @client.items.get_or_insert(list, Map())
       key = unicode.name_key(name)
       if items.has(key) { fail Problem { message: "`{name}` is listed twice" } }

@@ -34,6 +34,10 @@ test "what's blank, unknown or left out stays unknown" {
   expect client == Client { id: "lee", name: "Ann Lee" }
 }
 
+test "a list's answer isn't taken for a name" {
+  expect parse_ann("rental: {each("None.", "no", "No other")}").items.is_empty()
+}
+
 test "naming an employer doesn't rule out others" {
   expect not parse_ann("employer: Acme").known.has(Subject { topic: "employer", item: :unnamed })
 }
@@ -52,6 +56,9 @@ const wrong_lines: List<(Text, Text)> = [
   ("sold: yes", "say which rental, as `sold for NAME`"),
   ("employer: Elm\nsold for Elm: yes", "there's no `rental: Elm` above, for this client"),
   ("rental: yes", "name each one on a line of its own, as `rental: NAME`"),
+  ("rental: N/A", "write a name, none, no others or unknown"),
+  ("rental: none (carry over)", "to mark this as last year's, end the line with (carried over)"),
+  ("rental: Elm (carried)", "to mark this as last year's, end the line with (carried over)"),
   ("rental for Elm: no", "write `rental: NAME`"),
   ("rental: Élan\nrental: éLAN", "`éLAN` is listed twice"),
   ("rental: none\nrental: Elm", "`rental` is `none`, but one is named: did you mean `no others`?"),
