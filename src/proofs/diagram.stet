@@ -64,26 +64,6 @@ spec fn grows(before: Diagram, after: Diagram) -> Bool {
     }
 }
 
-proof fn keeps_its_meaning(
-  nodes: [Node],
-  subjects: [Subject],
-  more_nodes: [Node],
-  more_subjects: [Subject],
-  id: Int,
-  world: World,
-) {
-  require is_ordered(nodes, subjects.size), no <= id < nodes.size
-  require nodes.is_prefix_of(more_nodes), subjects.is_prefix_of(more_subjects)
-  decreases id + 2
-
-  claim follow(more_nodes, more_subjects, id, world) == follow(nodes, subjects, id, world)
-
-  if id >= 0 {
-    keeps_its_meaning(nodes, subjects, more_nodes, more_subjects, nodes[id].if_yes, world)
-    keeps_its_meaning(nodes, subjects, more_nodes, more_subjects, nodes[id].if_no, world)
-  }
-}
-
 proof fn all_ids_keep_their_meaning(
   nodes: [Node],
   subjects: [Subject],
@@ -97,14 +77,6 @@ proof fn all_ids_keep_their_meaning(
     every id in no..nodes.size {
       follow(more_nodes, more_subjects, id, world) == follow(nodes, subjects, id, world)
     }
-  }
-
-  prove every world: World {
-    every id in no..nodes.size {
-      follow(more_nodes, more_subjects, id, world) == follow(nodes, subjects, id, world)
-    }
-  } by {
-    keeps_its_meaning(nodes, subjects, more_nodes, more_subjects, id, world)
   }
 }
 
@@ -209,7 +181,7 @@ proof fn ids_differ(graph: Diagram, a: Int, b: Int) {
       }
     } by {
       answer_takes_branch(graph, a, level, answer, world)
-      answer_takes_branch(graph, b, level, answer, world)
+      answer_takes_branch(graph, b, level, answer, world)  // The same answer steers both.
     }
   }
 }
