@@ -24,3 +24,27 @@
 6. (The preparer.) A line of mine that can't be understood stops the run. It's never skipped.
 7. (The preparer.) The output folder holds the packs of one whole run, and a run never removes a
    file that I put there.
+
+## Other rules that a user would notice
+
+- A condition is judged by its meaning, and a document's reasons are judged together. If it's for
+  `married and kids` and also for `not married and kids`, nobody is asked whether they're married.
+- If a document is needed but no single reason is certain, the letter says that at least one of the
+  possible reasons applies.
+- Undecided documents aren't in the letter. They're on the questionnaire and the intake sheet.
+- Questions about an employer or a property that we haven't heard of are asked along with the
+  list's own question, to save a second round.
+- Facts about the client are asked first, and then each list item by item, in the rules' order.
+- A document that's recorded as received stays received, even if a new reason for it turns up.
+- The clients file's year has to match the rules', so that last year's file can't pass for this
+  year's.
+- A client's fact can be given only once, and two documents can't have the same title. Names of
+  employers and properties match whatever their capitals, so two jobs at one employer need two
+  names.
+- An item's name can't contain "last year" or a misspelling of the carried-over mark, such as
+  "carry over".
+- A client's id, which names their folder, has only lower-case letters, digits, _ and -.
+- Parentheses and `not` can be nested 200 deep.
+- The output folder's parent has to exist. Its `.packs` file lists what the last run wrote. Files
+  such as .DS_Store, which a file browser leaves there, are discarded.
+- Two runs can't write to one folder at once: the later one stops, and says that it's busy.
