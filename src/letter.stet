@@ -14,7 +14,7 @@ pub fn page(pack: Pack, book: Rules, client: Client) -> Page {
   }
 
   if not pack.questions.is_empty() {
-    count = pack.questions.size.with_noun("question", "questions")
+    count = if pack.questions.size == 1 { "question" } else { "{pack.questions.size} questions" }
     blocks.push(
       :paragraph(
         "We may need more. To help us finish your list, please answer the {count} enclosed."

@@ -67,6 +67,10 @@ test "an empty list isn't called final while there are questions" {
   expect letter_for("").contains("nothing for you to bring yet.\n\nWe may need more.")
 }
 
+test "a single question isn't counted" {
+  expect letter_for("rental_home: none").replace("\n", " ").contains("the question enclosed.")
+}
+
 test "a reason isn't repeated, or stated as fact when it's only possible" {
   letter = letter_for("rental_home: Elm\nrental_home: Oak\nkids: yes")
   expect letter.contains("[ ] Bills\n    Why: you're a landlord\n")
