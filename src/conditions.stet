@@ -1,6 +1,6 @@
 // Reads a condition, such as `owns_home and not (sold_home or paid_off)`.
 import scan
-import ./logic { Formula, Subject }
+import ./logic { Formula, Subject, mentions }
 import ./source { Problem }
 
 pub const name_letters = ascii_set("abcdefghijklmnopqrstuvwxyz0123456789_")
@@ -8,6 +8,14 @@ pub const operators: List<Text> = ["and", "or", "not"]
 
 // `resolve` says what a fact's name refers to.
 pub fn parse(text: Str, resolve: fn(Str) -> Subject fails Problem) -> Formula fails Problem {
+  claim if succeeds {
+    every subject: Subject {
+      if mentions(result, subject) {
+        any name: Str { resolve(name) returns found and found == subject }
+      }
+    }
+  }
+
   var input = scan.new(text)
   formula = parse_chain(edit input, resolve) catch TooDeep(_) {
     fail Problem { message: "this condition is nested too deeply" }
@@ -19,6 +27,14 @@ pub fn parse(text: Str, resolve: fn(Str) -> Subject fails Problem) -> Formula fa
 
 // People disagree about what `a or b and c` means, so mixing the two needs parentheses.
 fn parse_chain(edit input: scan.Scanner, resolve: fn(Str) -> Subject fails Problem) -> Formula {
+  claim if succeeds {
+    every subject: Subject {
+      if mentions(result, subject) {
+        any name: Str { resolve(name) returns found and found == subject }
+      }
+    }
+  }
+
   var parts: List<Formula> = [parse_term(edit input, resolve)], has_and = false, has_or = false
   loop {
     if input.eat_keyword("and", name_letters) {
@@ -41,6 +57,14 @@ fn parse_chain(edit input: scan.Scanner, resolve: fn(Str) -> Subject fails Probl
 
 fn parse_term(edit input: scan.Scanner, resolve: fn(Str) -> Subject fails Problem) -> Formula {
   max_depth 200  // This only protects the stack.
+
+  claim if succeeds {
+    every subject: Subject {
+      if mentions(result, subject) {
+        any name: Str { resolve(name) returns found and found == subject }
+      }
+    }
+  }
 
   if input.eat_keyword("not", name_letters) { return :opposite(parse_term(edit input, resolve)) }
   if input.eat_token("(") {

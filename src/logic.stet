@@ -18,6 +18,15 @@ pub data Subject { topic: Text, item: Item = :client }
 
 pub type Formula = fact(Subject) | opposite(Formula) | all_of(List<Formula>) | any_of(List<Formula>)
 
+pub spec fn mentions(formula: Formula, subject: Subject) -> Bool {
+  match formula {
+    :fact(own) => own == subject
+    :opposite(inner) => mentions(inner, subject)
+    :all_of(parts) => any part in parts { mentions(part, subject) }
+    :any_of(parts) => any part in parts { mentions(part, subject) }
+  }
+}
+
 // A subject that's missing from the map is unknown.
 pub type Known = Map<Subject, Bool>
 

@@ -1,17 +1,18 @@
 // The preparer's rules: what can be asked about a client, and which documents follow from it.
 import unicode
 import ./conditions
-import ./logic { Formula, Subject }
+import ./logic { Formula, Subject, mentions }
 import ./source { Mistake, Mistakes, Problem, Year }
 
-pub data Rules {
-  year: Year,
-  office: Text,
-  contact: Text?,
-  due: Text?,
-  topics: Map<Text, Topic>,
-  documents: Map<Text, Document>,
+pub type Rules {
+  pub year: Year,
+  pub office: Text,
+  pub contact: Text?,
+  pub due: Text?,
+  pub readonly topics: Map<Text, Topic>,
+  pub readonly documents: Map<Text, Document>,
 }
+  claim is_consistent(@topics, @documents)
 
 // A yes-or-no fact, or a list such as a client's employers.
 pub data Topic { kind: TopicKind, question: Text, position: Size }
@@ -30,6 +31,35 @@ pub data Document {
 // A reason with a list is tried on each of its items, which the condition calls `:unnamed`.
 pub data Reason { list: Text?, condition: Formula, text: Text }
 
+pub spec fn has_kind(topics: Map<Text, Topic>, name: Text, kind: TopicKind) -> Bool {
+  topics.get(name) is some(topic) and topic.kind == kind
+}
+
+// A reason may use the facts about the client, and those about an item of its own list.
+pub spec fn is_in_scope(subject: Subject, list: Text?, topics: Map<Text, Topic>) -> Bool {
+  match subject.item {
+    :client => has_kind(topics, subject.topic, :client_fact)
+    :unnamed => list is some(name) and has_kind(topics, subject.topic, :item_fact(name))
+    :named(_, _) => false
+  }
+}
+
+pub spec fn is_declared(reason: Reason, topics: Map<Text, Topic>) -> Bool {
+  (if reason.list is some(list) { has_kind(topics, list, :list) }) and every subject: Subject {
+    if mentions(reason.condition, subject) { is_in_scope(subject, reason.list, topics) }
+  }
+}
+
+// Reasons use only what's declared, and a document for each item has only reasons for that list.
+pub spec fn is_consistent(topics: Map<Text, Topic>, documents: Map<Text, Document>) -> Bool {
+  every _, document in documents {
+    (if document.list is some(list) { has_kind(topics, list, :list) })
+      and every reason in document.reasons {
+        is_declared(reason, topics) and (document.list is none or reason.list == document.list)
+      }
+  }
+}
+
 const reserved_names: List<Text> = ["client", "received", "year", "last_year"]
 
 type Reader {
@@ -39,6 +69,7 @@ type Reader {
   documents: Map<Text, Document> = Map(),
   section: Section = :top,
 }
+  claim is_consistent(@topics, @documents)
 
 // The lines under a `document` line that had a mistake are skipped, as they'd only repeat it.
 type Section = top | document(Text) | skipped
