@@ -4,14 +4,27 @@ import ./logic { Item, Known, Subject }
 import ./rules { Rules, Topic }
 import ./source { Mistakes, Problem }
 
-pub data Client {
-  id: Text,
-  name: Text,
-  known: Known = Map(),
-  carried: Set<Subject> = Set(),              // the known facts that come from last year
-  items: Map<Text, Map<Text, Item>> = Map(),  // by list, and then by `unicode.name_key`
-  received: Set<Paper> = Set(),
+pub type Client {
+  pub id: Text,
+  pub name: Text,
+  pub readonly known: Known = Map(),
+  pub readonly carried: Set<Subject> = Set(),              // the known facts from last year
+  pub readonly items: Map<Text, Map<Text, Item>> = Map(),  // by list, and then by name's key
+  pub readonly received: Set<Paper> = Set(),
 }
+  claim every subject in @carried { @known.has(subject) }
+  // Nobody is known to have an item that hasn't been named. A list can only be closed.
+  claim every subject, value in @known {
+    if subject.item is :unnamed { not value }
+  }
+  // No list has the same name twice, whatever its capitals.
+  claim every _, items in @items {
+    every key, item in items { item is :named(_, name) and unicode.name_key(name) == key }
+  }
+  // Each one that's named is one that the client has.
+  claim every list, items in @items {
+    every _, item in items { @known.get(Subject { topic: list, item }) == true }
+  }
 
 // One thing to hand in, such as the W-2 from one employer.
 pub data Paper { document: Text, item: Item = :client }
@@ -37,6 +50,7 @@ type Section = top | client(Text) | skipped
 
 // `stated` includes what was stated to be unknown, and `empty_lists` is those stated as `none`.
 type Draft { client: Client, stated: Set<Subject> = Set(), empty_lists: Set<Text> = Set() }
+  claim every subject, _ in @client.known { @stated.has(subject) }
 
 pub fn parse(text: Str, book: Rules) -> List<Client> fails Mistakes {
   var reader = Reader {}
@@ -138,18 +152,23 @@ fn Draft.add_to_list(edit self, list: Str, text: Str) {
         fail Problem { message: "to mark this as last year's, end the line with {carried_mark}" }
       }
 
-      edit items = @client.items.get_or_insert(list, Map())
-      key = unicode.name_key(name)
-      if items.has(key) { fail Problem { message: "`{name}` is listed twice" } }
-      item = Item.named(items.size, name)
-      items[key] = item
-      @state(Subject { topic: list, item }, true, is_carried)
+      @add_item(list, name, is_carried)
     }
   }
 
   if @empty_lists.has(list) and @client.items.has(list) {
     fail Problem { message: "`{list}` is `none`, but one is named: did you mean `no others`?" }
   }
+}
+
+fn Draft.add_item(edit self, list: Str, name: Str, is_carried: Bool) {
+  key = unicode.name_key(name)
+  items = @client.items.get_or_insert(list, Map())
+  if items.has(key) { fail Problem { message: "`{name}` is listed twice" } }
+
+  item = Item.named(items.size, name)
+  @state(Subject { topic: list, item }, true, is_carried)
+  @client.items[list][key] = item
 }
 
 fn Draft.add_received(edit self, text: Str, book: Rules) {
@@ -161,6 +180,8 @@ fn Draft.add_received(edit self, text: Str, book: Rules) {
 }
 
 fn Draft.state(edit self, subject: Subject, value: Bool?, is_carried: Bool) {
+  proved require subject.item is not :unnamed or value != true
+
   if @stated.has(subject) {
     fail Problem { message: "`{subject.topic}` is already answered above" }
   }
