@@ -1,0 +1,51 @@
+// What the preparer's rules say about a client. This is only for claims, and it deliberately shares
+// no code with the modules that it judges.
+import ./clients { Client, Paper }
+import ./logic { Formula, Item, Known, Subject, World }
+import ./rules { Document, Reason, Rules }
+
+pub spec fn is_true(subject: Subject, known: Known, world: World) -> Bool {
+  known.get(subject) else world.truths.has(subject)
+}
+
+// Whether a condition from the rules is met, when its facts about an item are about this one.
+pub spec fn is_met(condition: Formula, item: Item, known: Known, world: World) -> Bool {
+  match condition {
+    :fact(subject) if subject.item is :client => is_true(subject, known, world)
+    :fact(subject) => is_true(Subject { topic: subject.topic, item }, known, world)
+    :opposite(inner) => not is_met(inner, item, known, world)
+    :all_of(parts) => every part in parts { is_met(part, item, known, world) }
+    :any_of(parts) => any part in parts { is_met(part, item, known, world) }
+  }
+}
+
+// A reason for each item of a list applies only to an item that the client has.
+pub spec fn applies(reason: Reason, item: Item, known: Known, world: World) -> Bool {
+  (if reason.list is some(list) { is_true(Subject { topic: list, item }, known, world) })
+    and is_met(reason.condition, item, known, world)
+}
+
+// A list has the items that were named, and the unnamed one. With no list, there's just the client.
+pub spec fn is_in(item: Item, list: Text?, client: Client) -> Bool {
+  name = list else return item is :client
+  item is :unnamed
+    or (client.items.get(name) is some(items) and any _, one in items { one == item })
+}
+
+// The rules have this paper for the client, though it may not be needed.
+pub spec fn is_on_offer(paper: Paper, book: Rules, client: Client) -> Bool {
+  book.documents.get(paper.document) is some(document) and is_in(paper.item, document.list, client)
+}
+
+// One item's paper rests on that item alone. A single paper can rest on any item of a reason's
+// list.
+pub spec fn bears_on(
+  paper: Paper,
+  document: Document,
+  reason: Reason,
+  item: Item,
+  client: Client,
+) -> Bool {
+  document.reasons.has(reason)
+    and if document.list is none { is_in(item, reason.list, client) } else { item == paper.item }
+}
