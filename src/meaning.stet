@@ -49,3 +49,33 @@ pub spec fn bears_on(
   document.reasons.has(reason)
     and if document.list is none { is_in(item, reason.list, client) } else { item == paper.item }
 }
+
+// The client still has to bring this paper, if the facts that aren't in `known` are as in `world`.
+pub spec fn is_owed(paper: Paper, book: Rules, client: Client, known: Known, world: World) -> Bool {
+  if not is_on_offer(paper, book, client) or client.received.has(paper) { return false }
+
+  document = book.documents[paper.document]
+  any reason in document.reasons {
+    any item: Item {
+      bears_on(paper, document, reason, item, client) and applies(reason, item, known, world)
+    }
+  }
+}
+
+// For some answers to everything else, the answer about this subject changes what's owed.
+pub spec fn could_change(
+  paper: Paper,
+  subject: Subject,
+  book: Rules,
+  client: Client,
+  known: Known,
+) -> Bool {
+  any world: World {
+    is_owed(paper, book, client, known, world.answering(subject, true))
+      != is_owed(paper, book, client, known, world.answering(subject, false))
+  }
+}
+
+pub spec fn surely_applies(reason: Reason, item: Item, client: Client) -> Bool {
+  every world: World { applies(reason, item, client.known, world) }
+}

@@ -1,10 +1,11 @@
 // Works out what one client has to bring, and what's still worth asking them.
 import ./clients { Client, Paper }
-import ./logic {
-  Known, Subject, World, agree_on, holds, is_certain, is_ruled_out, matters, turns_on,
-}
-import ./requests { Ground, Request }
-import ./rules { Rules }
+import ./logic { Item, Known, Subject, World, agree_on, holds, is_certain, is_ruled_out, turns_on }
+import ./meaning { bears_on, could_change, is_owed, surely_applies }
+import ./requests { Ground, Request, follows_rules, has_ground }
+import ./rules { Reason, Rules }
+
+part proofs/packs
 
 pub data Pack { entries: List<Entry>, questions: Set<Subject>, assumptions: Set<Subject> }
 
@@ -16,16 +17,29 @@ pub type Status = received | needed(Why) | undecided(questions: Set<Subject>) | 
 // those who aren't.
 pub type Why = all_of(List<Ground>) | one_of(List<Ground>)
 
-spec fn is_outstanding(request: Request, client: Client, world: World) -> Bool {
-  not client.received.has(request.paper) and holds(request.formula(), client.known, world)
+spec fn is_surely_owed(paper: Paper, book: Rules, client: Client) -> Bool {
+  every world: World { is_owed(paper, book, client, client.known, world) }
 }
 
-spec fn is_settled_by(questions: Set<Subject>, request: Request, client: Client) -> Bool {
+spec fn is_settled_by(questions: Set<Subject>, paper: Paper, book: Rules, client: Client) -> Bool {
   every a: World {
     every b: World {
       if agree_on(questions, a, b) {
-        is_outstanding(request, client, a) == is_outstanding(request, client, b)
+        is_owed(paper, book, client, client.known, a)
+          == is_owed(paper, book, client, client.known, b)
       }
+    }
+  }
+}
+
+// The reasons that are stated as fact are exactly the paper's reasons that are certain to apply.
+spec fn gives_sure_reasons(why: Why, paper: Paper, book: Rules, client: Client) -> Bool {
+  document = book.documents.get(paper.document) else return false
+  every reason: Reason {
+    every item: Item {
+      (why is :all_of(given) and has_ground(given, reason, item))
+        == (bears_on(paper, document, reason, item, client)
+          and surely_applies(reason, item, client))
     }
   }
 }
@@ -57,46 +71,52 @@ pub fn plan(book: Rules, client: Client) -> Pack {
   claim result.entries.map(entry => entry.request) == requests.expand(book, client)
   claim every entry in result.entries { is_right(entry.status, entry.request, client) }
 
-  // However the unknown facts turn out, no paper that's still owed was dropped, and none was
-  // requested in vain or a second time.
-  claim every entry in result.entries {
+  // No paper is listed twice.
+  claim result.entries.all_distinct(entry => entry.request.paper)
+
+  // However the unknown facts turn out, no paper that's still owed was dropped.
+  claim every paper: Paper {
     every world: World {
-      if is_outstanding(entry.request, client, world) {
-        entry.status is :needed(_) | :undecided(_)
-      } else {
-        entry.status is not :needed(_)
+      if is_owed(paper, book, client, client.known, world) {
+        any entry in result.entries {
+          entry.request.paper == paper and entry.status is :needed(_) | :undecided(_)
+        }
       }
     }
+  }
+
+  // No paper is requested in vain or a second time, and none that's certain is held back.
+  claim every entry in result.entries {
+    (entry.status is :needed(_)) == is_surely_owed(entry.request.paper, book, client)
+  }
+
+  claim every entry in result.entries {
+    if entry.status is :needed(why) { gives_sure_reasons(why, entry.request.paper, book, client) }
   }
 
   // Each question could change whether some paper is still owed.
   claim every question in result.questions {
     any entry in result.entries {
-      entry.status is :undecided(_) and matters(entry.request.formula(), client.known, question)
+      entry.status is :undecided(_)
+        and could_change(entry.request.paper, question, book, client, client.known)
     }
   }
 
   // Two clients who give the same answers owe the same papers, so no question is missing.
-  claim every entry in result.entries { is_settled_by(result.questions, entry.request, client) }
+  claim every paper: Paper { is_settled_by(result.questions, paper, book, client) }
 
   entries = requests.expand(book, client)
     .map(request => { Entry { request, status: assess(request, client) } })
+  prove every entry in entries { is_owed_as_entered(entry, book, client) } by {
+    entry_follows_rules(entry, book, client)
+  }
 
   questions = open_questions(entries)
-  prove every entry in entries { is_settled_by(questions, entry.request, client) } by {
-    more_questions_still_settle(questions, entry, client)
+  prove every entry in entries { is_settled_by(questions, entry.request.paper, book, client) } by {
+    more_questions_still_settle(questions, entry, book, client)
   }
 
   Pack { entries, questions, assumptions: assumptions(entries, client) }
-}
-
-proof fn more_questions_still_settle(questions: Set<Subject>, entry: Entry, client: Client) {
-  require is_right(entry.status, entry.request, client)
-  require if entry.status is :undecided(subjects) {
-    every subject in subjects { questions.has(subject) }
-  }
-
-  claim is_settled_by(questions, entry.request, client)
 }
 
 fn assess(request: Request, client: Client) -> Status {
