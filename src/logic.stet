@@ -86,6 +86,10 @@ pub fn decide(formula: Formula, known: Known) -> Verdict {
     not subjects.is_empty() and turns_on(formula, known, subjects)
   }
 
+  claim every subject: Subject {
+    matters(formula, known, subject) == (result is :depends_on(subjects) and subjects.has(subject))
+  }
+
   var graph = diagram.Diagram.new()
   root = graph.add_formula(formula, known)
 
@@ -97,4 +101,34 @@ pub fn decide(formula: Formula, known: Known) -> Verdict {
   if root == diagram.no { return :no }
 
   :depends_on(graph.subjects_under(root))
+}
+
+// A formula's value comes from the subjects that it mentions, whether they're known or not.
+pub proof fn only_mentions_count(
+  formula: Formula,
+  known: Known,
+  world: World,
+  other_known: Known,
+  other: World,
+) {
+  require every subject: Subject {
+    if mentions(formula, subject) {
+      (known.get(subject) else world.truths.has(subject))
+        == (other_known.get(subject) else other.truths.has(subject))
+    }
+  }
+
+  claim holds(formula, known, world) == holds(formula, other_known, other)
+
+  match formula {
+    :fact(_) => {}
+    :opposite(inner) => only_mentions_count(inner, known, world, other_known, other)
+    :all_of(parts) | :any_of(parts) => {
+      prove every part in parts {
+        holds(part, known, world) == holds(part, other_known, other)
+      } by {
+        only_mentions_count(part, known, world, other_known, other)
+      }
+    }
+  }
 }

@@ -1,7 +1,10 @@
 // Works out what one client has to bring, and what's still worth asking them.
 import ./clients { Client, Paper }
-import ./logic { Item, Known, Subject, World, agree_on, holds, is_certain, is_ruled_out, turns_on }
-import ./meaning { bears_on, could_change, is_owed, surely_applies }
+import ./logic {
+  Item, Known, Subject, World, agree_on, holds, is_certain, is_ruled_out, matters,
+  only_mentions_count, turns_on,
+}
+import ./meaning { bears_on, could_change, is_owed, is_true, surely_applies }
 import ./requests { Ground, Request, follows_rules, has_ground }
 import ./rules { Reason, Rules }
 
@@ -41,6 +44,27 @@ spec fn gives_sure_reasons(why: Why, paper: Paper, book: Rules, client: Client) 
         == (bears_on(paper, document, reason, item, client)
           and surely_applies(reason, item, client))
     }
+  }
+}
+
+// Going by what's known gives the true list, so long as the stated and this year's facts are right.
+spec fn needs_no_other_checks(
+  stated: Set<Subject>,
+  paper: Paper,
+  book: Rules,
+  client: Client,
+) -> Bool {
+  every truth: World {
+    if is_right_about(stated, truth, client) {
+      is_owed(paper, book, client, client.known, truth)
+        == is_owed(paper, book, client, Map(), truth)
+    }
+  }
+}
+
+spec fn is_right_about(stated: Set<Subject>, truth: World, client: Client) -> Bool {
+  every subject, value in client.known {
+    if stated.has(subject) or not client.carried.has(subject) { truth.truths.has(subject) == value }
   }
 }
 
@@ -105,6 +129,20 @@ pub fn plan(book: Rules, client: Client) -> Pack {
   // Two clients who give the same answers owe the same papers, so no question is missing.
   claim every paper: Paper { is_settled_by(result.questions, paper, book, client) }
 
+  // A fact is stated just if it was carried over, and a change in it could change what's owed.
+  claim every subject: Subject {
+    result.assumptions.has(subject)
+      == (client.carried.has(subject) and any entry in result.entries {
+        could_change(entry.request.paper, subject, book, client, confirmed_facts(client))
+      })
+  }
+
+  // However stale the carried-over facts that aren't stated may be, they hide no paper and add
+  // none.
+  claim every paper: Paper {
+    needs_no_other_checks(result.assumptions, paper, book, client)
+  }
+
   entries = requests.expand(book, client)
     .map(request => { Entry { request, status: assess(request, client) } })
   prove every entry in entries { is_owed_as_entered(entry, book, client) } by {
@@ -116,7 +154,24 @@ pub fn plan(book: Rules, client: Client) -> Pack {
     more_questions_still_settle(questions, entry, book, client)
   }
 
-  Pack { entries, questions, assumptions: assumptions(entries, client) }
+  confirmed = confirmed_facts(client)
+  assumptions = facts_to_state(entries, client, confirmed)
+  prove every entry in entries {
+    every subject: Subject {
+      could_change(entry.request.paper, subject, book, client, confirmed)
+        == (entry.status is not :received and matters(entry.request.formula(), confirmed, subject))
+    }
+  } by {
+    request_says_what_is_owed(entry.request, book, client, confirmed)
+  }
+
+  prove every entry in entries {
+    needs_no_other_checks(assumptions, entry.request.paper, book, client)
+  } by {
+    unstated_facts_are_harmless(assumptions, entry.request, book, client, confirmed)
+  }
+
+  Pack { entries, questions, assumptions }
 }
 
 fn assess(request: Request, client: Client) -> Status {
@@ -158,12 +213,37 @@ fn open_questions(entries: [Entry]) -> Set<Subject> {
   questions
 }
 
+// Returns what's known without relying on last year.
+fn confirmed_facts(client: Client) -> Known {
+  claim every subject: Subject {
+    result.get(subject)
+      == if client.carried.has(subject) { none } else { client.known.get(subject) }
+  }
+
+  var confirmed = client.known
+  confirmed.retain((subject, _) => not client.carried.has(subject))
+  confirmed
+}
+
 // Returns the carried-over facts that could change the list if they're out of date. They're the
 // ones that we'd have asked about if nothing had been carried over.
-fn assumptions(entries: [Entry], client: Client) -> Set<Subject> {
-  var confirmed = client.known, found = Set<Subject>()
-  confirmed.retain((subject, _) => not client.carried.has(subject))
-  for entry in entries {
+fn facts_to_state(entries: [Entry], client: Client, confirmed: Known) -> Set<Subject> {
+  claim every subject: Subject {
+    result.has(subject)
+      == (client.carried.has(subject) and any entry in entries {
+        entry.status is not :received and matters(entry.request.formula(), confirmed, subject)
+      })
+  }
+
+  var found = Set<Subject>()
+  for at, entry in entries {
+    invariant every subject: Subject {
+      found.has(subject)
+        == (client.carried.has(subject) and any done in entries[..at] {
+          done.status is not :received and matters(done.request.formula(), confirmed, subject)
+        })
+    }
+
     if entry.status is :received { continue }
     if logic.decide(entry.request.formula(), confirmed) is :depends_on(subjects) {
       found.add_all(subjects.intersection(client.carried))

@@ -59,3 +59,84 @@ proof fn entry_follows_rules(entry: Entry, book: Rules, client: Client) {
     prove not is_certain(entry.request.formula(), client.known)
   }
 }
+
+// The world with the known answers to these subjects put in.
+spec fn as_known(world: World, known: Known, subjects: [Subject]) -> World {
+  claim every subject: Subject {
+    result.truths.has(subject)
+      == if subjects.has(subject) {
+        is_true(subject, known, world)
+      } else {
+        world.truths.has(subject)
+      }
+  }
+
+  last = subjects.last() else return world
+  as_known(world, known, subjects[..subjects.size - 1]).answering(last, is_true(last, known, world))
+}
+
+// Changing answers that don't matter, one at a time, never changes the outcome.
+proof fn idle_answers_change_nothing(
+  formula: logic.Formula,
+  confirmed: Known,
+  world: World,
+  known: Known,
+  subjects: [Subject],
+) {
+  require every subject in subjects {
+    is_true(subject, known, world) == world.truths.has(subject)
+      or not matters(formula, confirmed, subject)
+  }
+
+  claim holds(formula, confirmed, as_known(world, known, subjects))
+    == holds(formula, confirmed, world)
+
+  if subjects.last() is some(last) {
+    rest = subjects[..subjects.size - 1]
+    idle_answers_change_nothing(formula, confirmed, world, known, rest)
+    before = as_known(world, known, rest)
+    only_mentions_count(
+      formula,
+      confirmed,
+      before,
+      confirmed,
+      before.answering(last, before.truths.has(last)),
+    )
+  }
+}
+
+proof fn unstated_facts_are_harmless(
+  stated: Set<Subject>,
+  request: Request,
+  book: Rules,
+  client: Client,
+  confirmed: Known,
+) {
+  require follows_rules(request, book, client)
+  require every subject: Subject {
+    confirmed.get(subject)
+      == if client.carried.has(subject) { none } else { client.known.get(subject) }
+  }
+
+  require client.received.has(request.paper) or every subject in client.carried {
+    if matters(request.formula(), confirmed, subject) { stated.has(subject) }
+  }
+
+  claim needs_no_other_checks(stated, request.paper, book, client)
+
+  request_says_what_is_owed(request, book, client, client.known)
+  request_says_what_is_owed(request, book, client, Map())
+  if not client.received.has(request.paper) {
+    formula = request.formula()
+    prove every truth: World {
+      if is_right_about(stated, truth, client) {
+        holds(formula, client.known, truth) == holds(formula, Map(), truth)
+      }
+    } by {
+      assumed = as_known(truth, client.known, client.carried.keys())
+      only_mentions_count(formula, client.known, truth, confirmed, assumed)
+      idle_answers_change_nothing(formula, confirmed, truth, client.known, client.carried.keys())
+      only_mentions_count(formula, confirmed, truth, Map(), truth)
+    }
+  }
+}
