@@ -1,7 +1,7 @@
 // What the preparer's rules say about a client. This is only for claims, and it deliberately shares
 // no code with the modules that it judges.
 import ./clients { Client, Paper }
-import ./logic { Formula, Item, Known, Subject, World }
+import ./logic { Formula, Item, Known, Subject, World, mentions }
 import ./rules { Document, Reason, Rules }
 
 pub spec fn is_true(subject: Subject, known: Known, world: World) -> Bool {
@@ -78,4 +78,38 @@ pub spec fn could_change(
 
 pub spec fn surely_applies(reason: Reason, item: Item, client: Client) -> Bool {
   every world: World { applies(reason, item, client.known, world) }
+}
+
+pub spec fn could_apply(reason: Reason, item: Item, client: Client) -> Bool {
+  any world: World { applies(reason, item, client.known, world) }
+}
+
+// A condition looks only at the facts that it mentions, of the client and of the one item.
+pub proof fn condition_looks_no_further(
+  condition: Formula,
+  item: Item,
+  known: Known,
+  a: World,
+  b: World,
+) {
+  require every subject: Subject {
+    if mentions(condition, subject) {
+      used = if subject.item is :client { subject } else { Subject { topic: subject.topic, item } }
+      a.truths.has(used) == b.truths.has(used)
+    }
+  }
+
+  claim is_met(condition, item, known, a) == is_met(condition, item, known, b)
+
+  match condition {
+    :fact(_) => {}
+    :opposite(inner) => condition_looks_no_further(inner, item, known, a, b)
+    :all_of(parts) | :any_of(parts) => {
+      prove every part in parts {
+        is_met(part, item, known, a) == is_met(part, item, known, b)
+      } by {
+        condition_looks_no_further(part, item, known, a, b)
+      }
+    }
+  }
 }

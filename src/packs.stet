@@ -4,7 +4,7 @@ import ./logic {
   Item, Known, Subject, World, agree_on, holds, is_certain, is_ruled_out, matters,
   only_mentions_count, turns_on,
 }
-import ./meaning { bears_on, could_change, is_owed, is_true, surely_applies }
+import ./meaning { applies, bears_on, could_apply, could_change, is_owed, is_true, surely_applies }
 import ./requests { Ground, Request, follows_rules, has_ground }
 import ./rules { Reason, Rules }
 
@@ -47,6 +47,28 @@ spec fn gives_sure_reasons(why: Why, paper: Paper, book: Rules, client: Client) 
   }
 }
 
+// One of the reasons that are offered is bound to apply. They're all that could, apart from those
+// about an item that nobody has heard of.
+spec fn offers_possible_reasons(
+  offered: [Ground],
+  paper: Paper,
+  book: Rules,
+  client: Client,
+) -> Bool {
+  document = book.documents.get(paper.document) else return false
+  (every world: World {
+    any ground in offered { applies(ground.reason, ground.item, client.known, world) }
+  })
+    and every reason: Reason {
+      every item: Item {
+        has_ground(offered, reason, item)
+          == (bears_on(paper, document, reason, item, client)
+            and item is not :unnamed
+            and could_apply(reason, item, client))
+      }
+    }
+}
+
 // Going by what's known gives the true list, so long as the stated and this year's facts are right.
 spec fn needs_no_other_checks(
   stated: Set<Subject>,
@@ -75,7 +97,13 @@ spec fn is_explained(why: Why, grounds: [Ground], known: Known) -> Bool {
       and every ground in grounds {
         if is_certain(ground.formula, known) { given.has(ground) }
       }
-    :one_of(_) => every ground in grounds { not is_certain(ground.formula, known) }
+    :one_of(offered) => (every ground in grounds { not is_certain(ground.formula, known) })
+      and every ground: Ground {
+        offered.has(ground)
+          == (grounds.has(ground)
+            and ground.item is not :unnamed
+            and not is_ruled_out(ground.formula, known))
+      }
   }
 }
 
@@ -116,6 +144,12 @@ pub fn plan(book: Rules, client: Client) -> Pack {
 
   claim every entry in result.entries {
     if entry.status is :needed(why) { gives_sure_reasons(why, entry.request.paper, book, client) }
+  }
+
+  claim every entry in result.entries {
+    if entry.status is :needed(:one_of(offered)) {
+      offers_possible_reasons(offered, entry.request.paper, book, client)
+    }
   }
 
   // Each question could change whether some paper is still owed.

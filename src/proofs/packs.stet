@@ -37,6 +37,7 @@ spec fn is_owed_as_entered(entry: Entry, book: Rules, client: Client) -> Bool {
       not is_owed(paper, book, client, client.known, world)
     }
     :needed(why) => gives_sure_reasons(why, paper, book, client)
+      and if why is :one_of(offered) { offers_possible_reasons(offered, paper, book, client) }
     :undecided(subjects) => every subject in subjects {
       could_change(paper, subject, book, client, client.known)
     }
@@ -49,6 +50,14 @@ proof fn entry_follows_rules(entry: Entry, book: Rules, client: Client) {
   claim is_owed_as_entered(entry, book, client)
 
   request_says_what_is_owed(entry.request, book, client, client.known)
+
+  if entry.status is :needed(:one_of(offered)) {
+    prove every world: World {
+      any ground in offered { applies(ground.reason, ground.item, client.known, world) }
+    } by {
+      needed_without_unnamed_items(entry.request, book, client, world)
+    }
+  }
 
   // There is at least one world, so nothing is both surely owed and never owed.
   blank = World { truths: SpecSet() }
@@ -138,5 +147,40 @@ proof fn unstated_facts_are_harmless(
       idle_answers_change_nothing(formula, confirmed, truth, client.known, client.carried.keys())
       only_mentions_count(formula, confirmed, truth, Map(), truth)
     }
+  }
+}
+
+// The world with no unnamed item in any of these lists.
+spec fn without_unnamed(world: World, lists: [Text]) -> World {
+  claim every subject: Subject {
+    result.truths.has(subject)
+      == (world.truths.has(subject) and not (subject.item is :unnamed and lists.has(subject.topic)))
+  }
+
+  last = lists.last() else return world
+  without_unnamed(world, lists[..lists.size - 1])
+    .answering(Subject { topic: last, item: :unnamed }, false)
+}
+
+// There may be no unnamed items, and taking them away changes no ground about anything else.
+proof fn needed_without_unnamed_items(request: Request, book: Rules, client: Client, world: World) {
+  require follows_rules(request, book, client), is_certain(request.formula(), client.known)
+
+  claim any ground in request.grounds {
+    ground.item is not :unnamed and holds(ground.formula, client.known, world)
+  }
+
+  bare = without_unnamed(world, book.topics.keys())
+  prove holds(request.formula(), client.known, bare)
+  prove every ground in request.grounds {
+    if holds(ground.formula, client.known, bare) {
+      ground.item is not :unnamed and holds(ground.formula, client.known, world)
+    }
+  } by {
+    prove applies(ground.reason, ground.item, client.known, bare)
+    prove ground.item is not :unnamed
+    meaning.condition_looks_no_further(
+      ground.reason.condition, ground.item, client.known, bare, world,
+    )
   }
 }
