@@ -8,6 +8,8 @@ import ./rules { Rules }
 import ./wording
 
 pub fn page(pack: Pack, book: Rules, client: Client) -> Page {
+  proved require pack.can_be_worded(book)
+
   questions = questionnaire.numbered(pack, book, client)
   var collect = List<Block>(), undecided = List<Block>(), received = List<Block>()
   for entry in pack.entries {

@@ -41,6 +41,8 @@ fn load<T: Owned>(file: cli.File, parse: fn(Str) -> T fails Mistakes) -> T {
 }
 
 fn sheets_for(pack: Pack, book: Rules, client: Client, as_html: Bool) -> List<Sheet> {
+  proved require pack.can_be_worded(book)
+
   var named: List<(Text, Page)> = [
     ("letter", letter.page(pack, book, client)),
     ("intake", intake.page(pack, book, client)),

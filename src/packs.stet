@@ -4,9 +4,11 @@ import ./logic {
   Item, Known, Subject, World, agree_on, holds, is_certain, is_ruled_out, matters,
   only_mentions_count, turns_on,
 }
-import ./meaning { applies, bears_on, could_apply, could_change, is_owed, is_true, surely_applies }
+import ./meaning {
+  applies, bears_on, could_apply, could_change, is_on_offer, is_owed, is_true, surely_applies,
+}
 import ./requests { Ground, Request, follows_rules, has_ground }
-import ./rules { Reason, Rules }
+import ./rules { Reason, Rules, has_kind }
 
 part proofs/packs
 
@@ -90,6 +92,21 @@ spec fn is_right_about(stated: Set<Subject>, truth: World, client: Client) -> Bo
   }
 }
 
+// The rules have words for this question. If it's about an unnamed item, its list is asked too.
+pub spec fn can_be_asked(subject: Subject, questions: [Subject], book: Rules) -> Bool {
+  topic = book.topics.get(subject.topic) else return false
+  list = if topic.kind is :item_fact(owner) { owner } else { return true }
+  match subject.item {
+    :client => false
+    :named(_, _) => true
+    :unnamed => questions.has(Subject { topic: list, item: :unnamed })
+  }
+}
+
+pub spec fn Pack.can_be_worded(self, book: Rules) -> Bool {
+  every subject in @questions { can_be_asked(subject, @questions.keys(), book) }
+}
+
 spec fn is_explained(why: Why, grounds: [Ground], known: Known) -> Bool {
   match why {
     :all_of(given) => given.size > 0
@@ -162,6 +179,7 @@ pub fn plan(book: Rules, client: Client) -> Pack {
 
   // Two clients who give the same answers owe the same papers, so no question is missing.
   claim every paper: Paper { is_settled_by(result.questions, paper, book, client) }
+  claim result.can_be_worded(book)
 
   // A fact is stated just if it was carried over, and a change in it could change what's owed.
   claim every subject: Subject {
@@ -186,6 +204,16 @@ pub fn plan(book: Rules, client: Client) -> Pack {
   questions = open_questions(entries)
   prove every entry in entries { is_settled_by(questions, entry.request.paper, book, client) } by {
     more_questions_still_settle(questions, entry, book, client)
+  }
+
+  prove every subject in questions {
+    every entry in entries {
+      if could_change(entry.request.paper, subject, book, client, client.known) {
+        can_be_asked(subject, questions.keys(), book)
+      }
+    }
+  } by {
+    question_can_be_asked(subject, questions, entry.request.paper, book, client)
   }
 
   confirmed = confirmed_facts(client)

@@ -1,7 +1,7 @@
 // The follow-up questionnaire, and the numbered questions that the intake sheet shares with it.
 import ./clients { Client }
 import ./logic { Subject }
-import ./packs { Pack }
+import ./packs { Pack, can_be_asked }
 import ./pages { Block, Page }
 import ./rules { Rules }
 import ./wording
@@ -11,12 +11,19 @@ pub data Question { number: Int, titles: List<Text> = [] }
 
 // Returns the pack's questions in the order that they're asked.
 pub fn numbered(pack: Pack, book: Rules, client: Client) -> Map<Subject, Question> {
+  claim every subject: Subject { result.has(subject) == pack.questions.has(subject) }
+
   var questions = Map<Subject, Question>()
-  for index, subject in wording.in_order(pack.questions, book) {
+  ordered = wording.in_order(pack.questions, book)
+  for index, subject in ordered {
+    invariant every done: Subject { questions.has(done) == ordered[..index].has(done) }
+
     questions[subject] = Question { number: index + 1 }
   }
 
   for entry in pack.entries {
+    invariant every subject: Subject { questions.has(subject) == pack.questions.has(subject) }
+
     :undecided(subjects) = entry.status else continue
     title = wording.title(entry.request.paper, book, client)
     for subject in subjects { questions[subject].titles.push(title) }
@@ -26,6 +33,8 @@ pub fn numbered(pack: Pack, book: Rules, client: Client) -> Map<Subject, Questio
 }
 
 pub fn page(pack: Pack, book: Rules, client: Client) -> Page {
+  proved require pack.can_be_worded(book)
+
   var blocks: List<Block> = [
     :paragraph(
       "Each answer could change what you need to bring. If you aren't sure, say so, and we'll "
@@ -51,6 +60,10 @@ pub fn text(
   book: Rules,
   client: Client,
 ) -> Text {
+  proved require can_be_asked(subject, questions.keys(), book)
+
+  claim never panics
+
   topic = book.topics[subject.topic]
   match topic.kind {
     :client_fact => topic.question
@@ -60,7 +73,6 @@ pub fn text(
       "{topic.question} We already know of: {names.join("; ")}. List any others, or write \"none\"."
     }
     :item_fact(list) if subject.item is :unnamed => {
-      // What's true of an unnamed item can only matter if it matters whether there is one.
       parent = questions[Subject { topic: list, item: :unnamed }].number
       asked = topic.question.replace(rules.blank(list), "that {wording.spaced(list)}")
       "For each one that you listed in question {parent}: {asked}"

@@ -39,6 +39,8 @@ pub fn statement(subject: Subject, book: Rules, client: Client) -> Text {
 
 // Facts about the client come first. Then each list goes item by item, with the unnamed one last.
 pub fn in_order(subjects: Set<Subject>, book: Rules) -> List<Subject> {
+  claim every subject: Subject { result.has(subject) == subjects.has(subject) }
+
   subjects.keys().sorted_by(subject => {
     topic = book.topics[subject.topic]
     list_position: Int = match topic.kind {

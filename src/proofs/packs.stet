@@ -184,3 +184,81 @@ proof fn needed_without_unnamed_items(request: Request, book: Rules, client: Cli
     )
   }
 }
+
+// A reason reads only whether there is such an item, and the facts that are declared for it.
+spec fn can_read(reason: Reason, item: Item, subject: Subject, book: Rules) -> Bool {
+  if subject.item is :client { return has_kind(book.topics, subject.topic, :client_fact) }
+
+  subject.item == item
+    and reason.list is some(list)
+    and (subject.topic == list or has_kind(book.topics, subject.topic, :item_fact(list)))
+}
+
+proof fn unread_answer_changes_nothing(
+  paper: Paper,
+  subject: Subject,
+  book: Rules,
+  client: Client,
+  world: World,
+) {
+  require is_on_offer(paper, book, client)
+  require every reason in book.documents[paper.document].reasons {
+    every item: Item {
+      if bears_on(paper, book.documents[paper.document], reason, item, client)
+          and can_read(reason, item, subject, book) {
+        reason.list is some(list)
+          and subject.topic != list
+          and not is_true(Subject { topic: list, item }, client.known, world)
+      }
+    }
+  }
+
+  claim is_owed(paper, book, client, client.known, world.answering(subject, true))
+    == is_owed(paper, book, client, client.known, world.answering(subject, false))
+
+  document = book.documents[paper.document]
+  yes = world.answering(subject, true)
+  no = world.answering(subject, false)
+  prove every reason in document.reasons {
+    every item: Item {
+      if bears_on(paper, document, reason, item, client) {
+        applies(reason, item, client.known, yes) == applies(reason, item, client.known, no)
+      }
+    }
+  } by {
+    if not can_read(reason, item, subject, book) {
+      meaning.condition_looks_no_further(reason.condition, item, client.known, yes, no)
+    }
+  }
+}
+
+// If a list isn't asked about, its answer may as well be "no others". Then no fact about an unnamed
+// item of it could change anything.
+proof fn question_can_be_asked(
+  subject: Subject,
+  questions: Set<Subject>,
+  paper: Paper,
+  book: Rules,
+  client: Client,
+) {
+  require is_settled_by(questions, paper, book, client)
+  require could_change(paper, subject, book, client, client.known)
+
+  claim can_be_asked(subject, questions.keys(), book)
+
+  prove every world: World {
+    if not can_be_asked(subject, questions.keys(), book) {
+      is_owed(paper, book, client, client.known, world.answering(subject, true))
+        == is_owed(paper, book, client, client.known, world.answering(subject, false))
+    }
+  } by {
+    if subject.item is :unnamed and book.topics.get(subject.topic)?.kind is some(:item_fact(list)) {
+      closed = world.answering(Subject { topic: list, item: :unnamed }, false)
+      unread_answer_changes_nothing(paper, subject, book, client, closed)
+      prove agree_on(questions, world.answering(subject, true), closed.answering(subject, true))
+      prove agree_on(questions, world.answering(subject, false), closed.answering(subject, false))
+    } else {
+      unread_answer_changes_nothing(paper, subject, book, client, world)
+    }
+  }
+}
