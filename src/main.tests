@@ -2,7 +2,10 @@
 import server/scenarios {
   CommandResult, check_all_or_nothing, check_concurrent, read_file, run_command, write_file,
 }
+import ./cases { Case }
+import ./model
 import ./samples
+import ./sheet_model
 
 const sample_summary = """
   Client     To bring  Undecided  Received  Questions
@@ -71,6 +74,21 @@ test "--html writes pages in place of text" with scenarios {
       and page.contains("<p>Dear Tomás Reyes,</p>")
     expect read_file("packs/reyes/letter.txt") is none
   })
+}
+
+test "each sheet says just what the model says, as text and as HTML" (case: Case) {
+  practice = case.practice()
+  book = rules.parse(practice.rules_text)
+  client = clients.parse(practice.clients_text, book)[0]
+  pack = packs.plan(book, client)
+  expected = sheet_model.expected_words(model.expected_for(practice), practice)
+
+  expect sheets_for(pack, book, client, false)
+      .map(one => (one.name, sheet_model.read_text(one.text)))
+    == expected.map(((name, words)) => ("a/{name}.txt", words))
+  expect sheets_for(pack, book, client, true)
+      .map(one => (one.name, sheet_model.read_html(one.text)))
+    == expected.map(((name, words)) => ("a/{name}.html", words))
 }
 
 test "a second run leaves nothing of the first" with scenarios {
