@@ -38,9 +38,10 @@
 - A document that's recorded as received stays received, even if a new reason for it turns up.
 - The clients file's year has to match the rules', so that last year's file can't pass for this
   year's.
-- A client's fact can be given only once, and two documents can't have the same title. Names of
-  employers and properties match whatever their capitals, so two jobs at one employer need two
-  names.
+- A client's fact can be answered only once. A blank or an `unknown` isn't an answer, so one can
+  be recorded below it.
+- Two documents can't have the same title. Names of employers and properties match whatever their
+  capitals, so two jobs at one employer need two names.
 - An item's name can't contain "last year" or a misspelling of the carried-over mark, such as
   "carry over".
 - A client's id, which names their folder, has only lower-case letters, digits, _ and -.

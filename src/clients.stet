@@ -48,9 +48,8 @@ type Reader { has_year: Bool = false, drafts: Map<Text, Draft> = Map(), section:
 // The lines under a `client` line that had a mistake are skipped, as they belong to nobody.
 type Section = top | client(Text) | skipped
 
-// `stated` includes what was stated to be unknown, and `empty_lists` is those stated as `none`.
-type Draft { client: Client, stated: Set<Subject> = Set(), empty_lists: Set<Text> = Set() }
-  claim every subject, _ in @client.known { @stated.has(subject) }
+// `empty_lists` is those stated as `none`.
+type Draft { client: Client, empty_lists: Set<Text> = Set() }
 
 pub fn parse(text: Str, book: Rules) -> List<Client> fails Mistakes {
   var reader = Reader {}
@@ -182,11 +181,11 @@ fn Draft.add_received(edit self, text: Str, book: Rules) {
 fn Draft.state(edit self, subject: Subject, value: Bool?, is_carried: Bool) {
   proved require subject.item is not :unnamed or value != true
 
-  if @stated.has(subject) {
+  // A blank or an `unknown` isn't an answer, so staff can record one below it.
+  if @client.known.has(subject) {
     fail Problem { message: "`{subject.topic}` is already answered above" }
   }
 
-  @stated.add(subject)
   if value is some(answer) {
     @client.known[subject] = answer
     if is_carried { @client.carried.add(subject) }

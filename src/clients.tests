@@ -34,6 +34,13 @@ test "what's blank, unknown or left out stays unknown" {
   expect client == Client { id: "lee", name: "Ann Lee" }
 }
 
+test "an answer can be recorded below a blank or an unknown" {
+  placeholder = each("", "unknown", "unknown (carried over)")
+  answers = "owns_home: no\nrental: no others"
+  expect parse_ann("owns_home: {placeholder}\nrental: {placeholder}\n{answers}")
+    == parse_ann(answers)
+}
+
 test "a list's answer isn't taken for a name" {
   expect parse_ann("rental: {each("None.", "no", "No other")}").items.is_empty()
 }
@@ -52,6 +59,7 @@ const wrong_lines: List<(Text, Text)> = [
   ("owns_home: maybe", "write yes, no or unknown, and perhaps (carried over)"),
   ("owns_home: yes: no", "write yes, no or unknown, and perhaps (carried over)"),
   ("owns_home: yes\nowns_home: no", "`owns_home` is already answered above"),
+  ("owns_home: yes\nowns_home: unknown", "`owns_home` is already answered above"),
   ("owns_home for Elm: yes", "`owns_home` takes no `for`, as a client has just one"),
   ("sold: yes", "say which rental, as `sold for NAME`"),
   ("employer: Elm\nsold for Elm: yes", "there's no `rental: Elm` above, for this client"),

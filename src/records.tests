@@ -1,0 +1,122 @@
+// Plays the staff's part: copies the intake sheet's `Record:` lines into the clients file, with
+// their blanks filled in, and runs again.
+import ./cases { Case, Holding, Practice, is_set }
+import ./clients
+import ./intake
+import ./model { item_label }
+import ./packs { Pack }
+import ./printing
+import ./rules
+import ./sheet_model
+
+data Visit { pack: Pack, records: List<Text> }
+
+// A record is read as it would be copied: to the end of its line, or of its HTML element.
+fn visit(rules_text: Str, clients_text: Str, as_html: Bool) -> Visit {
+  book = rules.parse(rules_text)
+  client = clients.parse(clients_text, book)[0]
+  pack = packs.plan(book, client)
+  page = intake.page(pack, book, client)
+  lines = if as_html {
+    sheet_model.html_pieces(printing.html(page).into_text())
+  } else {
+    page.plain_text().lines().map(line => Text(line.trim()))
+  }
+
+  Visit { pack, records: lines.filter_map(line => Text(try line.strip_prefix("Record: "))) }
+}
+
+// The rentals and employers that the client has, but the preparer hadn't heard of.
+fn new_holdings(practice: Practice, truth: Int) -> List<Holding> {
+  var found = List<Holding>()
+  for bit, fact in practice.facts {
+    holding = fact.holding else continue
+    if fact.topic == holding.list and not holding.is_named and is_set(truth, bit) {
+      found.push(holding)
+    }
+  }
+
+  found
+}
+
+// Fills in a question's record with the true answers.
+fn answered(record: Str, practice: Practice, truth: Int) -> List<Text> {
+  news = new_holdings(practice, truth)
+  if record.cut_text(" for each one, and then ") is (naming, some(closing)) {
+    mine = news.filter(holding => naming == "{holding.list}: NAME")
+    return mine.map(holding => naming.replace("NAME", holding.name)) + [Text(closing)]
+  }
+
+  head = record.strip_suffix(": yes (or no)") else panic("not a record: {record}")
+  var lines = List<Text>()
+  for bit, fact in practice.facts {
+    answer = if is_set(truth, bit) { "yes" } else { "no" }
+    holding = fact.holding else {
+      if head == fact.topic { lines.push("{head}: {answer}") }
+      continue
+    }
+
+    if holding.is_named and head == "{fact.topic} for {holding.name}" {
+      lines.push("{head}: {answer}")
+    } else if news.has(holding) and head == "{fact.topic} for NAME" {
+      lines.push("{head.replace("NAME", holding.name)}: {answer}")
+    }
+  }
+
+  lines
+}
+
+fn Pack.papers_where(self, is_wanted: fn(packs.Status) -> Bool) -> List<Text> {
+  @entries
+    .filter(entry => is_wanted(entry.status))
+    .map(entry => item_label(entry.request.paper.document, entry.request.paper.item))
+    .sorted()
+}
+
+test "recording the answers gives the true list, and recording that list ends it" (
+  case: Case,
+  pick: u16,
+  as_html: Bool,
+) {
+  practice = case.practice()
+  worlds = practice.worlds(true)
+  truth = worlds[worlds.size - 1 - Int(pick) % worlds.size]
+  owed = practice.papers.filter(paper => paper.is_owed(truth)).map(paper => {
+    if paper.holding is some(one) { "{paper.document}/{one.name}" } else { paper.document }
+  })
+
+  var file = copy practice.clients_text
+  for record in visit(practice.rules_text, file, as_html).records {
+    if record.starts_with("received: ") { continue }
+    for line in answered(record, practice, truth) { file.add("{line}\n") }
+  }
+
+  second = visit(practice.rules_text, file, as_html)
+  expect second.pack.questions.is_empty() and second.pack.undecided_count() == 0
+  expect second.pack.papers_where(status => status is :needed(_)) == owed.sorted()
+
+  last = visit(practice.rules_text, file + second.records.join("\n"), as_html)
+  expect last.records.is_empty() and last.pack.needed_count() == 0
+}
+
+test "a paper's record marks that paper as received, and no other" (case: Case, as_html: Bool) {
+  practice = case.practice()
+  first = visit(practice.rules_text, practice.clients_text, as_html)
+  records = first.records.filter(record => record.starts_with("received: "))
+  in_sheet_order = first.pack.entries.filter(entry => entry.status is :needed(_))
+    + first.pack.entries.filter(entry => entry.status is :undecided(_))
+
+  expect records.size == in_sheet_order.size
+  for index, entry in in_sheet_order {
+    paper = entry.request.paper
+    var lines = records[index], label = item_label(paper.document, paper.item)
+    if paper.item is :unnamed {
+      lines = "{paper.document.trim_suffix("_form")}: New\n{lines.replace("NAME", "New")}"
+      label = "{paper.document}/New"
+    }
+
+    next = visit(practice.rules_text, practice.clients_text + lines, as_html)
+    expect next.pack.papers_where(status => status is :received)
+      == (first.pack.papers_where(status => status is :received) + [label]).sorted()
+  }
+}
