@@ -34,6 +34,7 @@
 - Undecided documents aren't in the letter. They're on the questionnaire and the intake sheet.
 - Questions about an employer or a property that we haven't heard of are asked along with the
   list's own question, to save a second round.
+- A `Record:` line is never wrapped in a text sheet, so that it can be copied whole.
 - Facts about the client are asked first, and then each list item by item, in the rules' order.
 - A document that's recorded as received stays received, even if a new reason for it turns up.
 - The clients file's year has to match the rules', so that last year's file can't pass for this

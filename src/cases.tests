@@ -30,7 +30,13 @@ pub data Case {
 
 // Names that could be mistaken for markup, for a part of a line or for each other.
 const names: List<Text> = [
-  "Elm", "Elm 2", "<b>Oak</b> & Co", "Unit: 4", "Center for Arts", "Élan's \"Café\"",
+  "Elm",
+  "Elm 2",
+  "<b>Oak</b> & Co",
+  "Unit: 4",
+  "Center for Arts",
+  "Élan's \"Café\"",
+  "1600 North Pennsylvania Avenue, Apartment 12, Springfield, Massachusetts",
 ]
 
 // A rental or an employer. Those that the preparer hasn't named still have names, to be found out.

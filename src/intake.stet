@@ -2,7 +2,7 @@
 import ./clients { Client }
 import ./logic { Item, Subject }
 import ./packs { Entry, Pack }
-import ./pages { Block, Page }
+import ./pages { Block, Detail, Page }
 import ./questionnaire { Question }
 import ./rules { Rules }
 import ./wording
@@ -16,11 +16,11 @@ pub fn page(pack: Pack, book: Rules, client: Client) -> Page {
     title = wording.title(entry.request.paper, book, client)
     match entry.status {
       :needed(why) => {
-        details = [wording.reasons(why, client)] + handling(entry, book, client)
+        details = [Detail.prose(wording.reasons(why, client))] + handling(entry, book, client)
         collect.push(:point(:checkbox, title, details))
       }
       :undecided(subjects) => {
-        details = [depends_on(subjects, questions)] + handling(entry, book, client)
+        details = [Detail.prose(depends_on(subjects, questions))] + handling(entry, book, client)
         undecided.push(:point(:checkbox, title, details))
       }
       :received => received.push(:point(:bullet, title, []))
@@ -30,7 +30,7 @@ pub fn page(pack: Pack, book: Rules, client: Client) -> Page {
 
   ask = questions.map((subject, question) => {
     asked = questionnaire.text(subject, questions, book, client)
-    Block.point(:number(question.number), asked, ["Record: {answer_line(subject, book)}"])
+    Block.point(:number(question.number), asked, [record(answer_line(subject, book))])
   })
 
   confirm = wording.in_order(pack.assumptions, book).map(subject => {
@@ -59,15 +59,17 @@ fn add_section(edit blocks: List<Block>, heading: Str, points: [Block]) {
   blocks.extend(points)
 }
 
-fn handling(entry: Entry, book: Rules, client: Client) -> List<Text> {
+fn handling(entry: Entry, book: Rules, client: Client) -> List<Detail> {
   paper = entry.request.paper
   document = book.documents[paper.document]
   notes = document.staff_notes.map(note => {
-    "Note: {wording.fill(note, document.list, paper.item, client)}"
+    Detail.prose("Note: {wording.fill(note, document.list, paper.item, client)}")
   })
 
-  notes + ["Record: received: {reference(paper.document, paper.item)}"]
+  notes + [record("received: {reference(paper.document, paper.item)}")]
 }
+
+fn record(line: Str) -> Detail { :to_copy("Record: {line}") }
 
 fn depends_on(subjects: Set<Subject>, questions: Map<Subject, Question>) -> Text {
   numbers = subjects.map(subject => questions[subject].number).sorted().map(number => "{number}")

@@ -10,7 +10,7 @@ pub fn page(pack: Pack, book: Rules, client: Client) -> Page {
   for entry in pack.entries {
     :needed(why) = entry.status else continue
     title = wording.title(entry.request.paper, book, client)
-    blocks.push(:point(:checkbox, title, [wording.reasons(why, client)]))
+    blocks.push(:point(:checkbox, title, [:prose(wording.reasons(why, client))]))
   }
 
   if not pack.questions.is_empty() {

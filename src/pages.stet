@@ -7,9 +7,12 @@ pub data Page { office: Text, title: Text, blocks: List<Block> }
 pub type Block =
   | heading(Text)
   | paragraph(Text)
-  | point(marker: Marker, text: Text, details: List<Text>)
+  | point(marker: Marker, text: Text, details: List<Detail>)
   | answer_boxes
   | answer_lines
+
+// A detail that's to be copied stays on one line, since half of it could mean something else.
+pub type Detail = prose(Text) | to_copy(Text)
 
 pub type Marker = checkbox | bullet | number(Int)
 
@@ -29,7 +32,7 @@ pub fn Page.plain_text(self) -> Text {
       :point(marker, words, details) => {
         prefix = marker.plain_text()
         text.add(wrap(words, prefix))
-        for detail in details { text.add(wrap(detail, " ".repeat(prefix.size))) }
+        for detail in details { text.add(detail.plain_text(" ".repeat(prefix.size))) }
       }
       :answer_boxes => text.add("    [ ] Yes    [ ] No    [ ] Not sure\n")
       :answer_lines => text.add("    {"_".repeat(page_width - 4)}\n")
@@ -42,6 +45,13 @@ pub fn Page.plain_text(self) -> Text {
 fn has_gap(above: Block, below: Block) -> Bool {
   if below is :answer_boxes { return false }
   not (above is :point(:bullet, _, _) and below is :point(:bullet, _, _))
+}
+
+fn Detail.plain_text(self, indent: Str) -> Text {
+  match self {
+    :prose(words) => wrap(words, indent)
+    :to_copy(line) => "{indent}{line}\n"
+  }
 }
 
 fn Marker.plain_text(self) -> Text {
@@ -73,8 +83,14 @@ test "long text is wrapped under its marker" {
   page = Page {
     office: "O",
     title: "T",
-    blocks: [:heading("Café"), :point(:checkbox, long, ["a"])],
+    blocks: [:heading("Café"), :point(:checkbox, long, [:prose("a")])],
   }
 
   expect page.plain_text() == "O\nT\n\nCafé\n----\n\n[ ]{" word".repeat(15)}\n    word\n    a\n"
+}
+
+test "a line that's to be copied isn't wrapped" {
+  long = "word ".repeat(16).trim()
+  page = Page { office: "O", title: "T", blocks: [:point(:checkbox, "a", [:to_copy(long)])] }
+  expect page.plain_text() == "O\nT\n\n[ ] a\n    {long}\n"
 }

@@ -1,6 +1,6 @@
 // Lays a page out as HTML, to print from a browser.
 import markup
-import ./pages { Block, Marker, Page }
+import ./pages { Block, Detail, Marker, Page }
 
 const style: Html = embed "style.html"
 
@@ -33,7 +33,11 @@ fn block_html(block: Block) -> Html {
   }
 }
 
-fn detail_html(detail: Text) -> Html { "<div class='detail'>{detail}</div>" }
+fn detail_html(detail: Detail) -> Html {
+  match detail {
+    :prose(words) | :to_copy(words) => "<div class='detail'>{words}</div>"
+  }
+}
 
 fn marker_html(marker: Marker) -> Html {
   match marker {
@@ -45,7 +49,11 @@ fn marker_html(marker: Marker) -> Html {
 
 test "a name can't inject markup" {
   name = "<i>A & B"
-  blocks: List<Block> = [:heading(name), :paragraph(name), :point(:number(1), name, [name])]
+  blocks: List<Block> = [
+    :heading(name),
+    :paragraph(name),
+    :point(:number(1), name, [:prose(name), :to_copy(name)]),
+  ]
   source = html(Page { office: name, title: name, blocks }).into_text()
-  expect not source.contains("<i>") and source.count("&lt;i&gt;A &amp; B") == 7
+  expect not source.contains("<i>") and source.count("&lt;i&gt;A &amp; B") == 8
 }

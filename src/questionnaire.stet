@@ -44,7 +44,7 @@ pub fn page(pack: Pack, book: Rules, client: Client) -> Page {
   questions = numbered(pack, book, client)
   for subject, question in questions {
     blocks.push(:point(:number(question.number), text(subject, questions, book, client), [
-      "Could add: {question.titles.join("; ")}",
+      :prose("Could add: {question.titles.join("; ")}"),
     ]))
 
     // An answer about the unnamed item may be about several of them, so boxes wouldn't do.
