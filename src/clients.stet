@@ -95,7 +95,7 @@ fn Reader.add_client(edit self, id: Str, name: Str) {
 }
 
 fn Draft.read_line(edit self, line: Str, book: Rules) {
-  (head, text) = source.split(line)
+  (head, text) = split_answer(line)
   if head == "received" {
     return @add_received(source.required(text, "a document"), book)
   }
@@ -107,19 +107,22 @@ fn Draft.read_line(edit self, line: Str, book: Rules) {
     if head != name { fail Problem { message: "write `{name}: NAME`" } }
     @add_to_list(name, text)
   } else {
-    @add_fact(line, topic)
+    @add_fact(head, text, topic)
   }
 }
 
-fn Draft.add_fact(edit self, line: Str, topic: Topic) {
-  var (head, text) = source.split(line)
-
-  // An item's name may have a colon in it, and an answer can't.
-  if head.contains(" for ") and line.cut_last(':') is (before, some(after)) {
-    head = before.trim()
-    text = after.trim()
+// An item's name may have a colon anywhere in it, and an answer about that item can't.
+fn split_answer(line: Str) -> (Str, Str) {
+  if line.cut_text(" for ") is (topic, some(_))
+      and not topic.has(':')
+      and line.cut_last(':') is (head, some(answer)) {
+    return (head.trim(), answer.trim())
   }
 
+  source.split(line)
+}
+
+fn Draft.add_fact(edit self, head: Str, text: Str, topic: Topic) {
   (name, item_name) = head.cut_text(" for ")
   (answer, is_carried) = without_mark(text)
   value: Bool? = match answer.lower_ascii() {

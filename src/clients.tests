@@ -41,6 +41,11 @@ test "an answer can be recorded below a blank or an unknown" {
     == parse_ann(answers)
 }
 
+test "a name can begin with a colon" {
+  sold = Subject { topic: "sold", item: :named(0, ":B") }
+  expect parse_ann("rental: :B\nsold for :B: yes").known.get(sold) == true
+}
+
 test "a list's answer isn't taken for a name" {
   expect parse_ann("rental: {each("None.", "no", "No other")}").items.is_empty()
 }

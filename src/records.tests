@@ -120,3 +120,39 @@ test "a paper's record marks that paper as received, and no other" (case: Case, 
       == (first.pack.papers_where(status => status is :received) + [label]).sorted()
   }
 }
+
+// Pieces of a line's syntax, for names that could be mistaken for it.
+table Piece | text: Str {
+  word      | "a"
+  space     | " "
+  colon     | ":"
+  hash      | "#"
+  of_item   | "for"
+  answer    | "yes"
+  topic     | "sold"
+  bracket   | "("
+}
+
+const one_list = `
+  year: 2026
+  office: O
+  list rental: Which?
+  fact sold for each rental: Sold?
+  document closing for each rental: Closing for {rental}
+    when sold: you sold it
+  `
+
+fn settle(name: Str, as_html: Bool) -> Pack? {
+  file = "year: 2026\nclient a: A\nrental: {name}\nrental: no others\n"
+  first = visit(one_list, file, as_html) catch _ { return none }  // The name itself is refused.
+  answer = first.records[0].replace(": yes (or no)", ": yes")
+  expect visit(one_list, file + answer, as_html).pack.needed_count() == 1
+  visit(one_list, file + first.records[1], as_html).pack
+}
+
+test "any name that's accepted can be used in a record" (pieces: List<Piece>, as_html: Bool) {
+  name = pieces.map(piece => Text(piece.text)).join("")
+  if name.is_blank() { return }
+  pack = settle(name, as_html) else return
+  expect pack.received_count() == 1 and pack.questions.is_empty()
+}
