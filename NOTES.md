@@ -44,7 +44,7 @@
 - Two documents can't have the same title. Names of employers and properties match whatever their
   capitals, so two jobs at one employer need two names.
 - An item's name can't contain "last year" or a misspelling of the carried-over mark, such as
-  "carry over".
+  "carry over". Nor can it be the intake sheet's blank, `NAME`, left unfilled.
 - A client's id, which names their folder, has only lower-case letters, digits, _ and -.
 - Parentheses and `not` can be nested 200 deep.
 - The output folder's parent has to exist. Its `.packs` file lists what the last run wrote. Files

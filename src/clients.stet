@@ -154,6 +154,13 @@ fn Draft.add_to_list(edit self, list: Str, text: Str) {
         fail Problem { message: "to mark this as last year's, end the line with {carried_mark}" }
       }
 
+      // The intake sheet has NAME as a blank, for staff to fill in.
+      if name == "NAME" or name.starts_with("NAME for each one") {
+        fail Problem {
+          message: "write the {list}'s own name in place of NAME, and nothing after it",
+        }
+      }
+
       @add_item(list, name, is_carried)
     }
   }

@@ -8,6 +8,7 @@ import ./packs { Pack }
 import ./printing
 import ./rules
 import ./sheet_model
+import ./source
 
 data Visit { pack: Pack, records: List<Text> }
 
@@ -155,4 +156,13 @@ test "any name that's accepted can be used in a record" (pieces: List<Piece>, as
   if name.is_blank() { return }
   pack = settle(name, as_html) else return
   expect pack.received_count() == 1 and pack.questions.is_empty()
+}
+
+test "a record that's copied with its blank unfilled is refused" (as_html: Bool) {
+  file = "year: 2026\nclient a: A\n"
+  records = visit(one_list, file, as_html).records
+  expect records.size == 3
+  for record in records + ["rental: NAME"] {
+    expect visit(one_list, file + record, as_html) fails source.Mistakes { .. }
+  }
 }
