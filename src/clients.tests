@@ -90,3 +90,21 @@ test "the file has to say its year, and whom a fact is about" {
   expect parse("client a: A", book) fails Mistakes { all } and all == source.missing("year").all
   expect parse("year: 2026\nowns_home: no", book) fails Mistakes { all } and all[0].line == 2
 }
+
+test "a line that makes no sense is a mistake, wherever it is" {
+  line = each("nonsense", "non sense: x", "received: x", "client Bad: x", "client : x")
+  book = rules.parse(samples.rules_text)
+  for index in 0..=samples.clients_text.lines().size {
+    expect parse(samples.with_line(samples.clients_text, index, line), book) fails Mistakes { all }
+      and all[0].line == index + 1
+  }
+}
+
+test "no line is ignored" {
+  book = rules.parse(samples.rules_text)
+  whole = parse(samples.clients_text, book)
+  for text in samples.without_each_line(samples.clients_text) {
+    less = parse(text, book) catch _ { continue }
+    expect less != whole
+  }
+}

@@ -1,3 +1,5 @@
+import ./samples
+
 const declarations = `
   year: 2026
   office: Harbor Tax
@@ -87,4 +89,20 @@ test "the year and the office are required" {
   expect parse("year: 2026") fails Mistakes { all } and all == source.missing("office").all
   expect parse(`office: {year}`) fails Mistakes { all }
     and all[0].message == "give the `year` above this line"
+}
+
+test "a line that makes no sense is a mistake, wherever it is" {
+  line = each("nonsense", "non sense: x", "when nonsense: x", "document Bad: x", "document : x")
+  for index in 0..=samples.rules_text.lines().size {
+    expect parse(samples.with_line(samples.rules_text, index, line)) fails Mistakes { all }
+      and all[0].line == index + 1
+  }
+}
+
+test "no line is ignored" {
+  whole = parse(samples.rules_text)
+  for text in samples.without_each_line(samples.rules_text) {
+    less = parse(text) catch _ { continue }
+    expect less != whole
+  }
 }

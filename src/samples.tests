@@ -22,3 +22,19 @@ pub fn sheet_from(
   client = everyone.first_where(one => one.id == id) else panic("no such client")
   make(packs.plan(book, client), book, client).plain_text()
 }
+
+// Returns the text with `line` put in before the line at `index`.
+pub fn with_line(text: Str, index: Int, line: Str) -> Text {
+  var lines = text.lines().map(one => Text(one))
+  lines.insert(index, line)
+  lines.join("\n")
+}
+
+// Returns a copy of the text without each of its lines in turn, apart from blanks and comments.
+pub fn without_each_line(text: Str) -> List<Text> {
+  lines = text.lines()
+  List.filled_by(lines.size, index => index).filter_map(index => {
+    if lines[index].is_blank() or lines[index].starts_with("#") { return none }
+    (lines[..index] + ["#"] + lines[index + 1..]).join("\n")
+  })
+}
