@@ -77,6 +77,11 @@ fn save(folder: cli.File, sheets: [Sheet]) {
 }
 
 fn run(options: Options) {
+  // Nothing is written but by one save, and only once both files have been read without a mistake.
+  claim never uses files except [io.read_text, output.save]
+  claim output.save.calls.size <= 1
+  claim before output.save(_, _) { rules.parse returned _ and clients.parse returned _ }
+
   book = load(options.rules, text => rules.parse(text))
   everyone = load(options.clients, text => clients.parse(text, book))
   var rows: List<List<Text>> = [["Client", "To bring", "Undecided", "Received", "Questions"]]

@@ -103,7 +103,14 @@ test "a second run leaves nothing of the first" with scenarios {
 }
 
 test "a file that someone added or edited is never replaced" with scenarios {
-  name = each("notes.txt", "okafor/letter.txt", "okafor/scan.pdf", "lindqvist/questionnaire.txt")
+  name = each(
+    "notes.txt",
+    "okafor/letter.txt",
+    "okafor/scan.pdf",
+    "lindqvist/questionnaire.txt",
+    "scans/w2.pdf",
+    "okafor/.packs",
+  )
   with_tool(() => {
     expect run_command(write_all).exit_code == 0
     write_file("packs/{name}", "mine")
@@ -114,6 +121,27 @@ test "a file that someone added or edited is never replaced" with scenarios {
     }
 
     expect read_file("packs/{name}") == "mine"
+  })
+}
+
+test "a file is kept if it's in a folder that no run wrote, or deep in a pack" with scenarios {
+  (has_packs, name) =
+    each((false, "packs/okafor/letter.txt"), (false, "packs"), (true, "packs/okafor/scans/w2.pdf"))
+  with_tool(() => {
+    if has_packs { expect run_command(write_all).exit_code == 0 }
+    write_file(name, "mine")
+    expect run_command(write_all).exit_code == 3
+    expect read_file(name) == "mine"
+  })
+}
+
+test "a copy of a sheet under another name is kept" with scenarios {
+  with_tool(() => {
+    expect run_command(write_all).exit_code == 0
+    sent = samples.sheet("okafor", letter.page)
+    write_file("packs/okafor/sent.txt", sent)
+    expect run_command(write_all).exit_code == 3
+    expect read_file("packs/okafor/sent.txt") == sent
   })
 }
 
