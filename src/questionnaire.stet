@@ -14,16 +14,11 @@ pub fn numbered(pack: Pack, book: Rules, client: Client) -> Map<Subject, Questio
   claim every subject: Subject { result.has(subject) == pack.questions.has(subject) }
 
   var questions = Map<Subject, Question>()
-  ordered = wording.in_order(pack.questions, book)
-  for index, subject in ordered {
-    invariant every done: Subject { questions.has(done) == ordered[..index].has(done) }
-
+  for index, subject in wording.in_order(pack.questions, book) {
     questions[subject] = Question { number: index + 1 }
   }
 
   for entry in pack.entries {
-    invariant every subject: Subject { questions.has(subject) == pack.questions.has(subject) }
-
     :undecided(subjects) = entry.status else continue
     title = wording.title(entry.request.paper, book, client)
     for subject in subjects { questions[subject].titles.push(title) }

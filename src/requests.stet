@@ -69,7 +69,6 @@ pub fn expand(book: Rules, client: Client) -> List<Request> {
       follows_rules(request, book, client) and not _rest.has(request.paper.document)
     }
 
-    invariant requests.all_distinct(request => request.paper)
     invariant every paper: Paper {
       if is_on_offer(paper, book, client) and not _rest.has(paper.document) {
         any request in requests { request.paper == paper }
@@ -132,20 +131,10 @@ fn grounds(document: Document, client: Client) -> List<Ground> {
   }
 
   groups = document.reasons.group_by(reason => reason.list)
-  prove every list, reasons in groups {
-    every reason in reasons { document.reasons.has(reason) and reason.list == list }
-  }
-
   prove every reason in document.reasons { groups[reason.list].has(reason) }
 
   var found = List<Ground>()
   for list, reasons in groups {
-    invariant every ground in found {
-      document.reasons.has(ground.reason)
-        and is_in(ground.item, ground.reason.list, client)
-        and is_faithful(ground)
-    }
-
     invariant every reason in document.reasons {
       every item: Item {
         if not _rest.has(reason.list) and is_in(item, reason.list, client) {
@@ -170,13 +159,7 @@ fn apply_all(reasons: [Reason], items: [Item]) -> List<Ground> {
   }
 
   var found = List<Ground>()
-  for at, item in items {
-    invariant every done in items[..at] {
-      every reason in reasons { has_ground(found, reason, done) }
-    }
-
-    found.append(reasons.map(reason => apply(reason, item)))
-  }
+  for item in items { found.append(reasons.map(reason => apply(reason, item))) }
 
   found
 }

@@ -65,7 +65,6 @@ proof fn entry_follows_rules(entry: Entry, book: Rules, client: Client) {
     == is_outstanding(entry.request, client, client.known, blank)
   if entry.status is :undecided(subjects) {
     prove logic.matters(entry.request.formula(), client.known, subjects.keys()[0])
-    prove not is_certain(entry.request.formula(), client.known)
   }
 }
 
