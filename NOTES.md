@@ -30,7 +30,7 @@
 - A condition is judged by its meaning, and a document's reasons are judged together. If it's for
   `married and kids` and also for `not married and kids`, nobody is asked whether they're married.
 - If a document is needed but no single reason is certain, the letter says that at least one of the
-  possible reasons applies.
+  possible reasons applies. It leaves out those about an employer or a property that isn't named.
 - Undecided documents aren't in the letter. They're on the questionnaire and the intake sheet.
 - Questions about an employer or a property that we haven't heard of are asked along with the
   list's own question, to save a second round.

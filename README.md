@@ -73,22 +73,44 @@ wrong option or an unreadable file, and 3 if the output couldn't be written.
 
 ## What's proved, and what's tested
 
-The rules are first expanded into a client's requests, each with its conditions. For any such
-requests and any known facts, it's proved that:
+The proofs start from the rules and a client's facts as they were read, and end at the client's pack:
+each document's status and reasons, the questions, and the carried-over facts to state.
+src/meaning.stet says what the rules mean, apart from the code. For any rules and any client, it's
+proved that:
 
-- A request is dropped only if it's been received, or no answers could make it necessary.
-- A document is marked as needed only if it's needed whatever the answers are, and hasn't been
+- Each document is in the pack once, or once for each employer or property, and a condition about an
+  employer or a property is judged on that one's own facts.
+- A document is dropped only if it's been received, or no answers could make it necessary.
+- A document is marked as needed just if it's needed whatever the answers are, and hasn't been
   received.
-- A needed document has every reason that's certain to apply, and if there are any, no others.
-- Each question could change whether some undecided document is needed, and the answers together
-  settle every request.
+- A needed document has every reason that's certain to apply, and if there are any, no others. If
+  there are none, one of the reasons that it offers is bound to apply. Those are all that could
+  apply, leaving out any about an employer or a property that hasn't been named.
+- Each question could change whether some document is still owed, and the answers together settle
+  every document.
+- A carried-over fact is stated just if a change in it could alter the list, perhaps along with
+  other answers or changes. If the stated facts and this year's are right, no other stale fact can
+  hide a document or add one.
+- A question about an unnamed employer or property comes with its list's question, and putting a
+  question into words can't crash.
 
-These are only tested: reading the two files; expanding the rules, which includes listing each
-document once, or once per employer or property; which carried-over facts are stated; which reasons
-are offered when none is certain; the sheets' wording; and saving. The tests compare packs with a
-model that tries every possibility, and try saving through crashes, power cuts and a second run.
+It's also proved that a run saves at most once, and only after both files have been accepted.
 
-It isn't proved that a run finishes, or doesn't crash. A thousand clients with 200 documents take
-about a second. Exact answers can be costly if a single document interweaves dozens of unknown
-facts: a worst case that we built with 41 of them took 2 seconds and 540 MB, and each further pair
-about doubles that.
+These are only tested:
+
+- **Reading the two files,** including that a line that makes no sense stops the run. All that's
+  proved is that the result is well formed: a reason uses only declared facts, of the client or of
+  its own list, and no list has a name twice.
+- **Several unnamed employers or properties.** In the proofs, one stands for all that haven't been
+  named in its list. The tests try two.
+- **The sheets.** On generated rules and clients, with up to two lists and two named items in a
+  list, the pack and every word of the three sheets, as text and as HTML, are compared with a model
+  that tries every possibility. No test looks at how a browser draws the HTML.
+- **The `Record:` lines.** Tests fill them in, add them to the clients file, and check that they're
+  accepted, settle what they name and lead to the client's true list.
+- **Saving,** through crashes, power cuts, a second run and files of your own in the folder.
+
+It isn't proved that a run finishes, or that the rest of it doesn't crash. A thousand clients with
+200 documents take about a second. Exact answers can be costly if a single document interweaves
+dozens of unknown facts: a worst case that we built with 41 of them took 2 seconds and 540 MB, and
+each further pair about doubles that.
