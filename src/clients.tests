@@ -108,3 +108,8 @@ test "no line is ignored" {
     expect less != whole
   }
 }
+
+test "a line isn't lost behind a word processor's line break" {
+  expect parse_ann("# She rang.\u{2028}owns_home: yes") fails Mistakes { .. }
+  expect parse_ann("employer: Acme\u{2029}employer: Bolt") fails Mistakes { .. }
+}
