@@ -113,3 +113,12 @@ test "a line isn't lost behind a word processor's line break" {
   expect parse_ann("# She rang.\u{2028}owns_home: yes") fails Mistakes { .. }
   expect parse_ann("employer: Acme\u{2029}employer: Bolt") fails Mistakes { .. }
 }
+
+test "any kind of line break ends its line, or is a mistake" {
+  book = rules.parse(samples.rules_text)
+  whole = parse(samples.clients_text, book)
+  for text in samples.with_each_break(samples.clients_text, each(samples.line_breaks)) {
+    found = parse(text, book) catch _ { continue }
+    expect found == whole
+  }
+}

@@ -106,3 +106,11 @@ test "no line is ignored" {
     expect less != whole
   }
 }
+
+test "any kind of line break ends its line, or is a mistake" {
+  whole = parse(samples.rules_text)
+  for text in samples.with_each_break(samples.rules_text, each(samples.line_breaks)) {
+    found = parse(text) catch _ { continue }
+    expect found == whole
+  }
+}

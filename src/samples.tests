@@ -38,3 +38,24 @@ pub fn without_each_line(text: Str) -> List<Text> {
     (lines[..index] + ["#"] + lines[index + 1..]).join("\n")
   })
 }
+
+// What Unicode says always ends a line.
+pub const line_breaks: List<Text> = [
+  "\n",
+  "\r\n",
+  "\r",
+  "\u{b}",
+  "\u{c}",
+  "\u{85}",
+  "\u{2028}",
+  "\u{2029}",
+]
+
+// Returns a copy of the text for each line that isn't blank, with `line_break` before that line.
+pub fn with_each_break(text: Str, line_break: Str) -> List<Text> {
+  lines = text.lines()
+  List.filled_by(lines.size, index => index).filter_map(index => {
+    if index == 0 or lines[index].is_blank() { return none }
+    lines[..index].join("\n") + line_break + lines[index..].join("\n")
+  })
+}
