@@ -33,6 +33,11 @@ fn tidy(raw: Str) -> Text {
       fail Problem { message: "this line has a control character" }
     }
 
+    // Only some editors start a new line at these, so we can't tell what the preparer saw.
+    if c is '\u{2028}' | '\u{2029}' {
+      fail Problem { message: "this line has a word processor's line break: type a plain one" }
+    }
+
     spaced.push_char(if c.is_space() { ' ' } else { c })
   }
 
