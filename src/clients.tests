@@ -122,3 +122,8 @@ test "any kind of line break ends its line, or is a mistake" {
     expect found == whole
   }
 }
+
+test "an invisible character doesn't make a new employer" {
+  expect parse_ann("employer: Acme\nemployer: Acme\u{200e}") fails Mistakes { .. }
+  expect parse_ann("employer: none\u{200b}").items.is_empty()
+}
