@@ -114,3 +114,10 @@ test "any kind of line break ends its line, or is a mistake" {
     expect found == whole
   }
 }
+
+test "a title with an invisible character is the same title" {
+  for title in samples.disguises("Photo ID") {
+    expect mistakes_in("document a: Photo ID\ndocument b: {title}")
+      == ["8: `a` has the same title: put all of the reasons under it"]
+  }
+}

@@ -59,3 +59,17 @@ pub fn with_each_break(text: Str, line_break: Str) -> List<Text> {
     lines[..index].join("\n") + line_break + lines[index..].join("\n")
   })
 }
+
+// Returns each way to paste one invisible character into the text, which has to be ASCII.
+pub fn disguises(text: Str) -> List<Text> {
+  [
+    "\u{ad}",
+    "\u{200b}",
+    "\u{200d}",
+    "\u{200e}",
+    "\u{202c}",
+    "\u{2060}",
+    "\u{fe0f}",
+    "\u{feff}",
+  ].flat_map(hidden => List.filled_by(text.size + 1, at => "{text[..at]}{hidden}{text[at..]}"))
+}
