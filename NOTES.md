@@ -42,7 +42,8 @@
 - A client's fact can be answered only once. A blank or an `unknown` isn't an answer, so one can
   be recorded below it.
 - Two documents can't have the same title. Names of employers and properties match whatever their
-  capitals, so two jobs at one employer need two names.
+  capitals or invisible characters, so two jobs at one employer need two names.
+- A control character or a word processor's line break is a mistake, even in a comment.
 - An item's name can't contain "last year" or a misspelling of the carried-over mark, such as
   "carry over". Nor can it be the intake sheet's blank, `NAME`, left unfilled.
 - A client's id, which names their folder, has only lower-case letters, digits, _ and -.

@@ -1,5 +1,4 @@
 // What the preparer knows about each client, checked against the rules.
-import unicode
 import ./logic { Item, Known, Subject }
 import ./rules { Rules, Topic }
 import ./source { Mistakes, Problem }
@@ -17,9 +16,9 @@ pub type Client {
   claim every subject, value in @known {
     if subject.item is :unnamed { not value }
   }
-  // No list has the same name twice, whatever its capitals.
+  // No list has the same name twice, whatever its capitals or invisible characters.
   claim every _, items in @items {
-    every key, item in items { item is :named(_, name) and unicode.name_key(name) == key }
+    every key, item in items { item is :named(_, name) and source.key(name) == key }
   }
   // Each one that's named is one that the client has.
   claim every list, items in @items {
@@ -140,7 +139,8 @@ fn Draft.add_fact(edit self, head: Str, text: Str, topic: Topic) {
 fn Draft.add_to_list(edit self, list: Str, text: Str) {
   (name, is_carried) = without_mark(text)
   others = Subject { topic: list, item: :unnamed }
-  match name.lower_ascii().trim_suffix(".") {
+  key = source.key(name)
+  match key.trim_suffix(".") {
     "unknown" | "" => @state(others, none, is_carried)
     "no others" | "no other" => @state(others, false, is_carried)
     "none" | "no" => {
@@ -150,7 +150,7 @@ fn Draft.add_to_list(edit self, list: Str, text: Str) {
     "yes" => fail Problem { message: "name each one on a line of its own, as `{list}: NAME`" }
     "n/a" | "?" | "not sure" => fail Problem { message: "write a name, none, no others or unknown" }
     else => {
-      if mistyped_marks.any(mark => name.lower_ascii().contains(mark)) {
+      if mistyped_marks.any(mark => key.contains(mark)) {
         fail Problem { message: "to mark this as last year's, end the line with {carried_mark}" }
       }
 
@@ -171,7 +171,7 @@ fn Draft.add_to_list(edit self, list: Str, text: Str) {
 }
 
 fn Draft.add_item(edit self, list: Str, name: Str, is_carried: Bool) {
-  key = unicode.name_key(name)
+  key = source.key(name)
   items = @client.items.get_or_insert(list, Map())
   if items.has(key) { fail Problem { message: "`{name}` is listed twice" } }
 
@@ -210,7 +210,7 @@ fn Draft.find_item(self, name: Str, list: Text?, item_name: Str?) -> Item {
   }
 
   wanted = item_name else fail Problem { message: "say which {owner}, as `{name} for NAME`" }
-  if @client.items.get(owner) is some(items) and items.get(unicode.name_key(wanted)) is some(item) {
+  if @client.items.get(owner) is some(items) and items.get(source.key(wanted)) is some(item) {
     return item
   }
 

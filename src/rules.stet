@@ -1,5 +1,4 @@
 // The preparer's rules: what can be asked about a client, and which documents follow from it.
-import unicode
 import ./conditions
 import ./logic { Formula, Subject, mentions }
 import ./source { Mistake, Mistakes, Problem, Year }
@@ -67,6 +66,7 @@ type Reader {
   settings: Map<Text, Text> = Map(),
   topics: Map<Text, Topic> = Map(),
   documents: Map<Text, Document> = Map(),
+  titles: Map<Text, Text> = Map(),  // each document's name, by its title's key
   section: Section = :top,
 }
   claim is_consistent(@topics, @documents)
@@ -156,12 +156,11 @@ fn Reader.add_document(edit self, line: Int, name: Str, list: Text?, text: Str) 
     fail Problem { message: "put {blank(owner)} in the title, so that a client can tell which" }
   }
 
-  for other, document in @documents {
-    if unicode.name_key(document.title) == unicode.name_key(title) {
-      fail Problem { message: "`{other}` has the same title: put all of the reasons under it" }
-    }
+  if @titles.get(source.key(title)) is some(other) {
+    fail Problem { message: "`{other}` has the same title: put all of the reasons under it" }
   }
 
+  @titles[source.key(title)] = name
   @documents[name] = Document { title, list, line }
   @section = :document(name)
 }

@@ -1,4 +1,5 @@
 // What the rules file and the clients file have in common: lines of the form `head: text`.
+import unicode
 
 // What's wrong with the line that's being read.
 pub data Problem { message: Text }
@@ -42,6 +43,17 @@ fn tidy(raw: Str) -> Text {
   }
 
   spaced.words().list().join(" ")
+}
+
+// Texts with the same key read the same, apart from their capitals. Invisible characters come in
+// with pasted text. They're left out only here, since some scripts need them to spell a name.
+pub fn key(text: Str) -> Text {
+  var visible = ""
+  for c in text.chars {
+    if not unicode.is_default_ignorable(c) { visible.push_char(c) }
+  }
+
+  unicode.name_key(visible.words().list().join(" "))
 }
 
 // Splits a line at its first colon.
