@@ -149,3 +149,14 @@ test "a name keeps the invisible characters that its script needs" {
   name = "خانه\u{200c}ها"
   expect parse_ann("rental: {name}").named_items("rental") == [Item.named(0, name)]
 }
+
+test "a list's record isn't taken for a name when only its blank is filled in" {
+  expect parse_ann("employer: Acme for each one, and then employer: no others") fails Mistakes {
+    ..,
+  }
+}
+
+test "what isn't a name doesn't become an employer" {
+  text = each("\"none\"", "Acme, no others", "Acme (carry-over)", "??", "TBD")
+  expect parse_ann("employer: {text}") fails Mistakes { .. }
+}
