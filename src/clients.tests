@@ -151,12 +151,70 @@ test "a name keeps the invisible characters that its script needs" {
 }
 
 test "a list's record isn't taken for a name when only its blank is filled in" {
-  expect parse_ann("employer: Acme for each one, and then employer: no others") fails Mistakes {
-    ..,
-  }
+  line = "employer: Acme for each one, and then employer: no others"
+  expect parse_ann(line) fails Mistakes { .. }
 }
 
 test "what isn't a name doesn't become an employer" {
   text = each("\"none\"", "Acme, no others", "Acme (carry-over)", "??", "TBD")
   expect parse_ann("employer: {text}") fails Mistakes { .. }
+}
+
+test "an answer is never a name, however it's punctuated" {
+  answer = each("", "None", "no", "yes", "no others", "no more", "N/A", "unknown", "Don’t know")
+  for before in ["", "\"", "“", "(", "- "] {
+    for after in ["", ".", "?", "!", "\"", "”.", ")", " ..."] {
+      found = parse_ann("rental: {before}{answer}{after}") catch _ { continue }
+      expect found.items.is_empty()
+    }
+  }
+}
+
+test "an answer with a remark after it is never a name" {
+  answer = each("None", "no", "yes", "unknown", "not sure")
+  for remark in [", she says", " (ask again)", " # by phone", "; retired", " - retired"] {
+    found = parse_ann("rental: {answer}{remark}") catch _ { continue }
+    expect found.items.is_empty()
+  }
+}
+
+test "a remark about the list or about last year is never part of a name" {
+  remark = each("no others", "Carried over", "carry over", "last year")
+  for gap in [" ", "-", "_", " - "] {
+    for (before, after) in [
+      (" ", ""),
+      (", ", "."),
+      (" (", ")"),
+      (" [", "]"),
+      (" # ", ", she says"),
+    ] {
+      found = parse_ann("rental: Elm{before}{remark.replace(" ", gap)}{after}") catch _ { continue }
+      expect found.named_items("rental") == [Item.named(0, "Elm")]
+    }
+  }
+}
+
+test "a carried-over mark with a letter left out is never part of a name" {
+  mark = "(carried over)"
+  for at in 0..mark.size {
+    found = parse_ann("rental: Elm {mark[..at]}{mark[at + 1..]}") catch _ { continue }
+    expect found.named_items("rental") == [Item.named(0, "Elm")]
+  }
+}
+
+test "a real name is accepted as it's written, even if it's close to an answer" {
+  name = each(
+    "No. 5",
+    "N & A",
+    "None Such Farm",
+    "Yes Bank",
+    "Reno Others Club",
+    "No Other Place",
+    "Last Yard",
+    "Cash & Carry",
+    "Acme (Texas), Inc.",
+    "#4",
+    "東京",
+  )
+  expect parse_ann("rental: {name}").named_items("rental") == [Item.named(0, name)]
 }
