@@ -44,8 +44,10 @@
 - Two documents can't have the same title. Names of employers and properties match whatever their
   capitals or invisible characters, so two jobs at one employer need two names.
 - A control character or a word processor's line break is a mistake, even in a comment.
-- An item's name can't contain "last year" or a misspelling of the carried-over mark, such as
-  "carry over". Nor can it be the intake sheet's blank, `NAME`, left unfilled.
+- An item's name has a letter or a digit. It can't be an answer such as "none", "yes" or "TBD",
+  even with punctuation or a remark after it, or the intake sheet's blank, `NAME`. It can't contain
+  "no others", "for each one", "last year" or a common misspelling of the carried-over mark. Any
+  other text on a list's line is taken for a name.
 - A client's id, which names their folder, has only lower-case letters, digits, _ and -.
 - Parentheses and `not` can be nested 200 deep.
 - The output folder's parent has to exist. Its `.packs` file lists what the last run wrote. Files

@@ -1,4 +1,5 @@
 // What the preparer knows about each client, checked against the rules.
+import ./item_names { carried_mark }
 import ./logic { Item, Known, Subject }
 import ./rules { Rules, Topic }
 import ./source { Mistakes, Problem }
@@ -31,13 +32,6 @@ pub data Paper { document: Text, item: Item = :client }
 pub fn Client.named_items(self, list: Str) -> List<Item> {
   if @items.get(list) is some(items) { items.values() } else { [] }
 }
-
-const carried_mark = "(carried over)"
-
-// Almost anything can be an item's name, so these would otherwise be printed as part of one.
-const mistyped_marks: List<Text> = [
-  "carried over", "(carried", "carry over", "carryover", "last year",
-]
 
 // An id names the client's folder, so it has no capitals, which some disks ignore.
 const id_letters = ascii_set("abcdefghijklmnopqrstuvwxyz0123456789_-")
@@ -139,28 +133,15 @@ fn Draft.add_fact(edit self, head: Str, text: Str, topic: Topic) {
 fn Draft.add_to_list(edit self, list: Str, text: Str) {
   (name, is_carried) = without_mark(text)
   others = Subject { topic: list, item: :unnamed }
-  key = source.key(name)
-  match key.trim_suffix(".") {
+  match source.key(name).trim_suffix(".") {
     "unknown" | "" => @state(others, none, is_carried)
     "no others" | "no other" => @state(others, false, is_carried)
     "none" | "no" => {
       @state(others, false, is_carried)
       @empty_lists.add(list)
     }
-    "yes" => fail Problem { message: "name each one on a line of its own, as `{list}: NAME`" }
-    "n/a" | "?" | "not sure" => fail Problem { message: "write a name, none, no others or unknown" }
     else => {
-      if mistyped_marks.any(mark => key.contains(mark)) {
-        fail Problem { message: "to mark this as last year's, end the line with {carried_mark}" }
-      }
-
-      // The intake sheet has NAME as a blank, for staff to fill in.
-      if name == "NAME" or name.starts_with("NAME for each one") {
-        fail Problem {
-          message: "write the {list}'s own name in place of NAME, and nothing after it",
-        }
-      }
-
+      item_names.check(name, list)
       @add_item(list, name, is_carried)
     }
   }

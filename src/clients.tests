@@ -173,8 +173,7 @@ test "an answer is never a name, however it's punctuated" {
 test "an answer with a remark after it is never a name" {
   answer = each("None", "no", "yes", "unknown", "not sure")
   for remark in [", she says", " (ask again)", " # by phone", "; retired", " - retired"] {
-    found = parse_ann("rental: {answer}{remark}") catch _ { continue }
-    expect found.items.is_empty()
+    expect parse_ann("rental: {answer}{remark}") fails Mistakes { .. }
   }
 }
 
@@ -197,8 +196,7 @@ test "a remark about the list or about last year is never part of a name" {
 test "a carried-over mark with a letter left out is never part of a name" {
   mark = "(carried over)"
   for at in 0..mark.size {
-    found = parse_ann("rental: Elm {mark[..at]}{mark[at + 1..]}") catch _ { continue }
-    expect found.named_items("rental") == [Item.named(0, "Elm")]
+    expect parse_ann("rental: Elm {mark[..at]}{mark[at + 1..]}") fails Mistakes { .. }
   }
 }
 

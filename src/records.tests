@@ -167,14 +167,12 @@ test "a record that's copied with its blank unfilled is refused" (as_html: Bool)
   }
 }
 
-test "a list's record names just the item, however much of it is copied" (as_html: Bool) {
+test "a list's record is refused if its instructions are copied too" (as_html: Bool) {
   file = "year: 2026\nclient a: A\n"
   words = visit(one_list, file, as_html).records[0].replace("NAME", "Elm").words().list()
-  plain = visit(one_list, file + "rental: Elm", as_html)
 
   // "Elm for" and "Elm for each" could be the start of a real name.
   for count in 5..=words.size {
-    found = visit(one_list, file + words[..count].join(" "), as_html) catch _ { continue }
-    expect found == plain
+    expect visit(one_list, file + words[..count].join(" "), as_html) fails source.Mistakes { .. }
   }
 }
