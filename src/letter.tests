@@ -80,3 +80,17 @@ test "a reason isn't repeated, or stated as fact when it's only possible" {
 test "a list that was closed last year is stated" {
   expect letter_for("rental_home: none (carried over)").contains("- Rental home: none\n")
 }
+
+test "a list that was closed last year doesn't seem to leave out an employer" {
+  client = `
+    year: 2026
+    client a: A
+      employer: Acme (carried over)
+      employer: Bolt (carried over)
+      employer: no others (carried over)
+      got_tips for Acme: no
+      received: w2 for Acme
+    `
+  expect samples.sheet_from(samples.rules_text, client, "a", page)
+    .contains("  - Employer: Bolt\n  - Employer: none besides Acme; Bolt\n")
+}
