@@ -1,3 +1,4 @@
+import ./cases { Case }
 import ./samples
 
 test "a letter has what to bring and why, and what was carried over" {
@@ -93,4 +94,22 @@ test "a list that was closed last year doesn't seem to leave out an employer" {
     `
   expect samples.sheet_from(samples.rules_text, client, "a", page)
     .contains("  - Employer: Bolt\n  - Employer: none besides Acme; Bolt\n")
+}
+
+// A client can only notice a new employer or property by comparing the whole list with their own.
+test "a closed list that's put to the client names all of its items, and no others" (case: Case) {
+  practice = case.practice()
+  book = rules.parse(practice.rules_text)
+  client = clients.parse(practice.clients_text, book)[0]
+  pack = packs.plan(book, client)
+  for subject in pack.assumptions {
+    if subject.item is not :unnamed { continue }
+
+    stated = wording.statement(subject, book, client) + ";"
+    for fact in practice.facts {
+      if fact.topic == subject.topic and fact.holding is some(holding) {
+        expect stated.contains(" {holding.name};") == holding.is_named
+      }
+    }
+  }
 }
