@@ -31,6 +31,8 @@
   `married and kids` and also for `not married and kids`, nobody is asked whether they're married.
 - If a document is needed but no single reason is certain, the letter says that at least one of the
   possible reasons applies. It leaves out those about an employer or a property that isn't named.
+- A list that was closed last year is stated with every name on it, as in "Employer: none besides
+  Acme; Bolt", even those whose documents have been received.
 - Undecided documents aren't in the letter. They're on the questionnaire and the intake sheet.
 - Questions about an employer or a property that we haven't heard of are asked along with the
   list's own question, to save a second round.

@@ -69,7 +69,8 @@ fn statement(fact: Fact, practice: Practice) -> Text {
   holding = fact.holding else return "{label}: {answer}"
   if fact.topic != holding.list { return "{label} ({holding.name}): {answer}" }
   if holding.is_named { return "{label}: {holding.name}" }
-  "{label}: {if named_in(holding.list, practice).is_empty() { "none" } else { "no others" }}"
+  known = named_in(holding.list, practice)
+  if known.is_empty() { "{label}: none" } else { "{label}: none besides {known.join("; ")}" }
 }
 
 fn question(fact: Fact, expected: Expected, practice: Practice) -> Text {

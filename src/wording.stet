@@ -32,7 +32,9 @@ pub fn statement(subject: Subject, book: Rules, client: Client) -> Text {
     :client => "{label}: {answer}"
     :named(_, name) if book.topics[subject.topic].kind is :list => "{label}: {name}"
     :named(_, name) => "{label} ({name}): {answer}"
-    :unnamed if client.items.has(subject.topic) => "{label}: no others"
+    // The items may be nowhere else on the sheet, and the client has to see if one is missing.
+    :unnamed if client.items.has(subject.topic) =>
+      "{label}: none besides {client.named_items(subject.topic).map(one => one.name()).join("; ")}"
     :unnamed => "{label}: none"
   }
 }
