@@ -216,3 +216,23 @@ test "a real name is accepted as it's written, even if it's close to an answer" 
   )
   expect parse_ann("rental: {name}").named_items("rental") == [Item.named(0, name)]
 }
+
+test "two papers can't have the same title" {
+  book = rules.parse(`
+    year: 2026
+    office: O
+    list job: Where did you work?
+    list spouse_job: Where did your spouse work?
+    document w2 for each job: W-2 from {job}
+      always: you worked there
+    document spouse_w2 for each spouse_job: W-2 from {spouse_job}
+      always: your spouse worked there
+    `)
+  expect parse("year: 2026\nclient a: A\njob: Acme\nspouse_job: Acme", book) fails Mistakes { all }
+    and all == [
+      source.Mistake {
+        line: 4,
+        message: "`w2` and `spouse_w2` would both be called `W-2 from Acme`: reword one in the rules",
+      },
+    ]
+}
