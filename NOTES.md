@@ -43,8 +43,9 @@
   year's.
 - A client's fact can be answered only once. A blank or an `unknown` isn't an answer, so one can
   be recorded below it.
-- Two documents can't have the same title. Names of employers and properties match whatever their
-  capitals or invisible characters, so two jobs at one employer need two names.
+- Two documents can't have the same title, even once a client's names are filled in.
+- Names of employers and properties match whatever their capitals or invisible characters, so two
+  jobs at one employer need two names.
 - A control character or a word processor's line break is a mistake, even in a comment.
 - An item's name has a letter or a digit. It can't be an answer such as "none", "yes" or "TBD",
   even with punctuation or a remark after it, or the intake sheet's blank, `NAME`. It can't contain

@@ -41,8 +41,11 @@ type Reader { has_year: Bool = false, drafts: Map<Text, Draft> = Map(), section:
 // The lines under a `client` line that had a mistake are skipped, as they belong to nobody.
 type Section = top | client(Text) | skipped
 
-// `empty_lists` is those stated as `none`.
-type Draft { client: Client, empty_lists: Set<Text> = Set() }
+type Draft {
+  client: Client,
+  empty_lists: Set<Text> = Set(),   // those stated as `none`
+  titles: Map<Text, Text> = Map(),  // as in the rules, for the papers of this client's items
+}
 
 pub fn parse(text: Str, book: Rules) -> List<Client> fails Mistakes {
   var reader = Reader {}
@@ -98,7 +101,7 @@ fn Draft.read_line(edit self, line: Str, book: Rules) {
     else fail Problem { message: "the rules have no fact or list `{name}`" }
   if topic.kind is :list {
     if head != name { fail Problem { message: "write `{name}: NAME`" } }
-    @add_to_list(name, text)
+    @add_to_list(name, text, book)
   } else {
     @add_fact(head, text, topic)
   }
@@ -130,7 +133,7 @@ fn Draft.add_fact(edit self, head: Str, text: Str, topic: Topic) {
   @state(Subject { topic: name, item }, value, is_carried)
 }
 
-fn Draft.add_to_list(edit self, list: Str, text: Str) {
+fn Draft.add_to_list(edit self, list: Str, text: Str, book: Rules) {
   (name, is_carried) = without_mark(text)
   others = Subject { topic: list, item: :unnamed }
   match source.key(name).trim_suffix(".") {
@@ -143,6 +146,7 @@ fn Draft.add_to_list(edit self, list: Str, text: Str) {
     else => {
       item_names.check(name, list)
       @add_item(list, name, is_carried)
+      @add_titles(list, name, book)
     }
   }
 
@@ -159,6 +163,24 @@ fn Draft.add_item(edit self, list: Str, name: Str, is_carried: Bool) {
   item = Item.named(items.size, name)
   @state(Subject { topic: list, item }, true, is_carried)
   @client.items[list][key] = item
+}
+
+// Two papers with one title would look like a repeat, and staff couldn't tell which had come in.
+// They can't be merged, as they may be different papers, such as a couple's W-2s from one employer.
+fn Draft.add_titles(edit self, list: Str, item_name: Str, book: Rules) {
+  for name, document in book.documents {
+    if document.list != list { continue }
+
+    title = document.title.replace(rules.blank(list), item_name)
+    key = source.key(title)
+    if (book.titles.get(key) else @titles.get(key)) is some(other) {
+      fail Problem {
+        message: "`{other}` and `{name}` would both be called `{title}`: reword one in the rules",
+      }
+    }
+
+    @titles[key] = name
+  }
 }
 
 fn Draft.add_received(edit self, text: Str, book: Rules) {

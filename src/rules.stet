@@ -10,6 +10,7 @@ pub type Rules {
   pub due: Text?,
   pub readonly topics: Map<Text, Topic>,
   pub readonly documents: Map<Text, Document>,
+  pub readonly titles: Map<Text, Text>,  // each document's name, by its title's key
 }
   claim is_consistent(@topics, @documents)
 
@@ -66,7 +67,7 @@ type Reader {
   settings: Map<Text, Text> = Map(),
   topics: Map<Text, Topic> = Map(),
   documents: Map<Text, Document> = Map(),
-  titles: Map<Text, Text> = Map(),  // each document's name, by its title's key
+  titles: Map<Text, Text> = Map(),
   section: Section = :top,
 }
   claim is_consistent(@topics, @documents)
@@ -95,6 +96,7 @@ pub fn parse(text: Str) -> Rules fails Mistakes {
     due: reader.settings.get("due"),
     topics: reader.topics,
     documents: reader.documents,
+    titles: reader.titles,
   }
 }
 
