@@ -18,3 +18,49 @@ test "a note in the list of files is kept" {
   io.append_lines("packs/.packs", "Mailed on the 9th.\n")
   expect save("packs", sheets_for(["lee"])) fails ForeignFile { name: ".packs" }
 }
+
+// Names that a run uses, and one that it doesn't.
+table Part | text: Str {
+  client   | "lee"
+  sheet    | "letter.txt"
+  manifest | ".packs"
+  other    | "scans"
+}
+
+type Change = make_folder | make_file | add_line
+
+// Every name in the output folder, with a file's contents.
+fn contents() -> List<(Text, List<u8>?)> {
+  folder = io.Folder.open_to_read("packs")
+  folder.walk(enter: _ => true).map(entry => {
+    (entry.name, if entry.stat.kind is :file { folder.read(entry.name) } else { none })
+  })
+}
+
+test "a run replaces the folder just if nobody has added to it or edited it" {
+  io.make_folders("packs")
+  if each(false, true) { save("packs", sheets_for(["lee", "kim"])) }
+
+  written = contents()
+  parent = "packs/{each(Part.all).text}"
+  path = system.any_path(if each(false, true) { "{parent}/{each(Part.all).text}" } else { parent })
+  change = each(Change.all)
+
+  // Some changes can't be made, such as a folder inside a file.
+  {
+    match change {
+      :make_folder => io.make_folders(path)
+      :make_file => io.save(path, "mine")
+      :add_line => io.append_lines(path, "mine\n")
+    }
+  } catch _ {}
+
+  before = contents()
+  if before == written {
+    save("packs", sheets_for(["kim"]))
+    expect contents().map(entry => entry.0) == [".packs", "kim", "kim/letter.txt"]
+  } else {
+    expect save("packs", sheets_for(["kim"])) fails
+    expect contents() == before
+  }
+}
