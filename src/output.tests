@@ -64,3 +64,11 @@ test "a run replaces the folder just if nobody has added to it or edited it" {
     expect contents() == before
   }
 }
+
+// It could be larger than memory. This one has no read permission, so reading it would show.
+test "a file that no run wrote is refused without being read" {
+  name = each("video", "lee/video")
+  save("packs", sheets_for(["lee"]))
+  io.Folder.open_to_edit("packs").save(name, "mine", mode: 0o200)
+  expect save("packs", sheets_for(["lee"])) fails ForeignFile { name: found } and found == name
+}
