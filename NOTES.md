@@ -54,5 +54,6 @@
 - A client's id, which names their folder, has only lower-case letters, digits, _ and -.
 - Parentheses and `not` can be nested 200 deep.
 - The output folder's parent has to exist. Its `.packs` file lists what the last run wrote. Files
-  such as .DS_Store, which a file browser leaves there, are discarded.
+  such as .DS_Store, which a file browser leaves there, are discarded. Any other file or folder that
+  the last run didn't write stops the run, even an empty one.
 - Two runs can't write to one folder at once: the later one stops, and says that it's busy.

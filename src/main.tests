@@ -111,12 +111,15 @@ test "a file that someone added or edited is never replaced" with scenarios {
     "scans/w2.pdf",
     "okafor/.packs",
   )
+
+  // A folder that someone added has to be moved whole.
+  to_move = if name == "scans/w2.pdf" { "scans" } else { name }
   with_tool(() => {
     expect run_command(write_all).exit_code == 0
     write_file("packs/{name}", "mine")
     expect run_command(write_all) == CommandResult {
       exit_code: 3,
-      stderr: "packs: packs is unchanged, as {name} in it was added or edited by someone else: "
+      stderr: "packs: packs is unchanged, as {to_move} in it was added or edited by someone else: "
         + "move that, or choose another folder\n",
     }
 

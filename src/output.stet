@@ -30,7 +30,7 @@ pub fn save(folder: Path, sheets: [Sheet]) fails ForeignFile | io.Error | error.
     var manifest = ""
     for sheet in sheets {
       tree.add_file(sheet.name, add => add(sheet.text))
-      manifest.add("{manifest_line(sheet.name, sheet.text)}\n")
+      manifest.add("{hash(sheet.text)}  {sheet.name}\n")
     }
 
     tree.add_file(manifest_name, add => add(manifest))
@@ -40,25 +40,35 @@ pub fn save(folder: Path, sheets: [Sheet]) fails ForeignFile | io.Error | error.
   })
 }
 
-fn manifest_line(name: Str, contents: [u8]) -> Text {
-  "{codec.hex(sha256.sha256(contents))}  {name}"
+fn hash(contents: [u8]) -> Text { codec.hex(sha256.sha256(contents)) }
+
+// Returns the hash of each file that the last run wrote, by its name.
+fn read_manifest(folder: io.Folder) -> Map<Text, Text> {
+  manifest = folder.read_text(manifest_name) catch io.Error { reason: :missing, .. } { "" }
+  var written = Map<Text, Text>()
+  for line in manifest.lines() {
+    [digits, name] = line.words().list() else fail ForeignFile { name: manifest_name }
+    if codec.from_hex(digits)?.size != 32 { fail ForeignFile { name: manifest_name } }
+    written[name] = digits
+  }
+
+  written
 }
 
 fn check_replaceable(path: Path) {
   if not io.exists(path) { return }
 
   folder = io.Folder.open_to_read(path)
-  manifest = folder.read_text(manifest_name) catch io.Error { reason: :missing, .. } { "" }
-  written = Set.of(manifest.lines().map(line => Text(line)))
+  written = read_manifest(folder)
+  packs = Set.of(written.map((name, _) => Text(name.cut('/').0)))
 
-  // A pack has no folders in it, so there's no need to look deeper.
-  for entry in folder.walk(enter: below => not below.has('/')) {
+  for entry in folder.walk(enter: below => packs.has(below)) {
     name = entry.name
     is_disposable = match entry.stat.kind {
-      :folder => not name.has('/')
+      :folder => packs.has(name)
       :file => name == manifest_name
         or clutter.has(name.split('/').last() else name)
-        or (not written.is_empty() and written.has(manifest_line(name, folder.read(name))))
+        or (written.get(name) is some(expected) and hash(folder.read(name)) == expected)
       else => false
     }
 
