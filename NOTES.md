@@ -10,6 +10,21 @@
   unknown as a no. A list stays open, and is asked about, until the preparer closes it.
 - **Is a question worth asking if it could only add a reason?** We say no, since the list of
   documents wouldn't change. So "all of its reasons" means all that are known to apply.
+- **May a run write beside the output folder?** Today it may edit only that folder, so it checks it
+  and then swaps it for the new one. A file that's saved there in between, about a tenth of a second
+  for 800 clients, is lost, which breaks rule 7. The alternative is to keep the old folder beside
+  the new one until it's been checked again, which needs the right to edit their parent.
+- **Should a run give up on a document that's too tangled?** We set no limit, so one with some 25
+  pairs of unknown facts can use all of the memory, and no client gets a pack (see README.md). The
+  alternatives are to stop at a limit and name the document, or to ask a few needless questions.
+- **Can one paper be for items of two lists,** such as a house that was a home and then a rental? We
+  say no, since a couple's W-2s from one employer look the same and are two papers. If the titles
+  come out the same, the run stops until one is reworded. The alternative is to merge them.
+- **Should a commented-out `client` or `document` line take its lines with it?** It doesn't, so they
+  silently join the one above. The alternative is to refuse them, along with any ordinary comment
+  that looks like such a line.
+- **Should this year's answer replace a carried-over one?** It's refused, so staff have to edit the
+  old line. The alternative is a `Record:` line for each fact that they confirm.
 
 ## Rules that must always hold
 
@@ -23,7 +38,7 @@
    each employer or property is there once for each.
 6. (The preparer.) A line of mine that can't be understood stops the run. It's never skipped.
 7. (The preparer.) The output folder holds the packs of one whole run, and a run never removes a
-   file that I put there.
+   file that I put there. (One that's saved during a run is an open question, above.)
 
 ## Other rules that a user would notice
 

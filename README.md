@@ -18,9 +18,10 @@ This prints a summary, and writes a folder for each client:
 Add `--html` for pages to print from a browser. Leave out `--out` to just check your files and see
 the summary. As answers and documents come in, add them to the clients file and run it again.
 
-Each run replaces the whole output folder, which only you can read. If you've added or edited a file
-in it, the run stops and changes nothing. The exit code is 1 for mistakes in your files, 2 for a
-wrong option or an unreadable file, and 3 if the output couldn't be written.
+Each run replaces the whole output folder, with packs that only you can read. If you've added or
+edited anything in it, the run stops and changes nothing. But don't save a file there during a run,
+as it can be lost. The exit code is 1 for mistakes in your files, 2 for a wrong option or an
+unreadable file, and 3 if the output couldn't be written.
 
 ## The rules file
 
@@ -69,7 +70,9 @@ wrong option or an unreadable file, and 3 if the output couldn't be written.
 - Name each employer or property on a line of its own. The client is asked about more until you add
   `no others`, or `none` if there are none at all.
 - `(carried over)` marks something from last year that you expect to still be true. It counts as
-  known, and the letter states it if a change could alter the list.
+  known, and the letter states it if a change could alter the list. If it has changed, edit its line.
+- A line belongs to the nearest `client` line above it, however it's indented. So to comment out a
+  client, or a document in the rules, put `#` before every one of its lines.
 
 ## What's proved, and what's tested
 
@@ -100,7 +103,8 @@ These are only tested:
 
 - **Reading the two files,** including that a line that makes no sense stops the run. All that's
   proved is that the result is well formed: a reason uses only declared facts, of the client or of
-  its own list, and no list has a name twice.
+  its own list, and no list has a name twice. Which spellings count as the same name is only tested.
+  So are telling a name from a mistyped answer, and that no two of a client's papers share a title.
 - **Several unnamed employers or properties.** In the proofs, one stands for all that haven't been
   named in its list. The tests try two.
 - **The sheets.** On generated rules and clients, with up to two lists and two named items in a
@@ -108,9 +112,12 @@ These are only tested:
   that tries every possibility. No test looks at how a browser draws the HTML.
 - **The `Record:` lines.** Tests fill them in, add them to the clients file, and check that they're
   accepted, settle what they name and lead to the client's true list.
-- **Saving,** through crashes, power cuts, a second run and files of your own in the folder.
+- **Saving,** through crashes, power cuts, a second run and files of your own that were in the
+  folder before the run.
 
 It isn't proved that a run finishes, or that the rest of it doesn't crash. A thousand clients with
-200 documents take about a second. Exact answers can be costly if a single document interweaves
-dozens of unknown facts: a worst case that we built with 41 of them took 2 seconds and 540 MB, and
-each further pair about doubles that.
+200 documents take about a second. But exact answers are costly if a single document pairs up dozens
+of facts that are unknown or carried over, and nothing stops a run from using all of the memory.
+Take one document with a reason for each state, as in `for each rental when in_ohio and not
+lives_in_ohio`, and a new client with one rental. Ten states take no time, 20 take 5 seconds and
+840 MB, and each further one doubles that. A document for each state avoids it.

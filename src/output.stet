@@ -35,7 +35,8 @@ pub fn save(folder: Path, sheets: [Sheet]) fails ForeignFile | io.Error | error.
 
     tree.add_file(manifest_name, add => add(manifest))
 
-    // This comes last, when other runs are locked out and the swap is about to happen.
+    // This comes last, when other runs are locked out. Other programs aren't, so what they save
+    // between this check and the swap is lost.
     check_replaceable(folder)
   })
 }
