@@ -236,3 +236,31 @@ test "two papers can't have the same title" {
       },
     ]
 }
+
+test "a commented-out client's lines don't join the client above" {
+  lines = "employer: Acme\n# client bo: Bo\nemployer: Bolt\nreceived: photo_id"
+  message = "this line is under the commented-out heading on line 4: "
+    + "comment out the rest of its lines, or reword the comment"
+  expect parse_ann(lines) fails Mistakes { all }
+    and all == [source.Mistake { line: 5, message }, source.Mistake { line: 6, message }]
+}
+
+test "other comments, and a client who's commented out whole, are ignored" {
+  book = rules.parse(samples.rules_text)
+  commented = `
+    year: 2026
+    client ada: Ada
+      # Client called: back Friday
+      employer: Acme
+      # client moved in June: check the address
+      owns_home: yes
+    # client bo: Bo
+    #   employer: Bolt
+
+    client cy: Cy
+      employer: none
+    `
+  plain =
+    "year: 2026\nclient ada: Ada\nemployer: Acme\nowns_home: yes\nclient cy: Cy\nemployer: none"
+  expect parse(commented, book) == parse(plain, book)
+}

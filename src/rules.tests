@@ -121,3 +121,18 @@ test "a title with an invisible character is the same title" {
       == ["8: `a` has the same title: put all of the reasons under it"]
   }
 }
+
+test "a commented-out document's reasons don't join the document above" {
+  expect mistakes_in(`
+    document id: Photo ID
+      always: we have to confirm who you are
+    ##document tip_log for each employer: Tips at {employer}
+
+    fact tips: Did you get tips?
+      when tips: you had tips
+    `)
+    == [
+      "12: this line is under the commented-out heading on line 9: "
+        + "comment out the rest of its lines, or reword the comment",
+    ]
+}
