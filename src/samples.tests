@@ -73,3 +73,25 @@ pub fn disguises(text: Str) -> List<Text> {
     "\u{feff}",
   ].flat_map(hidden => List.filled_by(text.size + 1, at => "{text[..at]}{hidden}{text[at..]}"))
 }
+
+// Ways to begin a comment.
+pub const comment_marks: List<Text> = ["#", "# ", "##", "# # ", "\t#\t", "#\u{a0}"]
+
+// Returns a copy of the text for each line that begins with `keyword`, and for each count of the
+// indented lines under it. That line and so many of them have `mark` put before them.
+pub fn with_each_commented_out(text: Str, keyword: Str, mark: Str) -> List<Text> {
+  lines = text.lines()
+  var copies = List<Text>()
+  for start, heading in lines {
+    if not heading.starts_with("{keyword} ") { continue }
+
+    var changed = lines.map(line => Text(line))
+    for at in start..lines.size {
+      if at > start and not lines[at].starts_with(" ") { break }
+      changed[at] = "{mark}{lines[at]}"
+      copies.push(changed.join("\n"))
+    }
+  }
+
+  copies
+}

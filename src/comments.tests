@@ -1,0 +1,99 @@
+// Checks, for both files, whom each line belongs to when there are comments among them.
+import ./clients
+import ./rules
+import ./samples
+import ./source
+
+test "commenting out a client, or the start of one, changes no other client" {
+  book = rules.parse(samples.rules_text)
+  whole = clients.parse(samples.clients_text, book)
+  mark = each(samples.comment_marks)
+  var accepted = 0
+  for text in samples.with_each_commented_out(samples.clients_text, "client", mark) {
+    rest = clients.parse(text, book) catch _ { continue }
+    expect rest.size == whole.size - 1 and rest.all(client => whole.has(client))
+    accepted += 1
+  }
+
+  expect accepted == whole.size
+}
+
+test "commenting out a document, or the start of one, changes no other document" {
+  whole = rules.parse(samples.rules_text).documents
+  mark = each(samples.comment_marks)
+  var accepted = 0
+  for text in samples.with_each_commented_out(samples.rules_text, "document", mark) {
+    rest = rules.parse(text).documents catch _ { continue }
+    expect rest.size == whole.size - 1 and rest.all((name, document) => whole[name] == document)
+    accepted += 1
+  }
+
+  expect accepted == whole.size
+}
+
+// What a line does. An `owned` one needs a client or a document, and a `free` one doesn't.
+type Role = heading | ending | owned | free
+
+// N stands for the line's position, which keeps names apart.
+table Line        | role: Role | in_clients: Str        | in_rules: Str {
+  heading         | :heading   | "client cN: C"         | "document dN: DN"
+  answer          | :owned     | "job: JN"              | "always: why"
+  condition       | :owned     | "p: unknown"           | "when p: why"
+  other_owned     | :owned     | "received: id"         | "for each job: why"
+  staff           | :owned     | "job:"                 | "staff: note"
+  commented       | :ending    | "# client cN: C"       | "#document dN: DN"
+  loosely_spaced  | :ending    | "## # client  cN :"    | " # # document\tdN for each job : D"
+  note_as_heading | :ending    | "# client Called: why" | "# document Élan for each One:"
+  capitalized     | :free      | "# Client cN: C"       | "# document dN For Each job: D"
+  more_words      | :free      | "# client moved in: x" | "# document this better: x"
+  no_word         | :free      | "# client: x"          | "# document dN for each: D"
+  no_colon        | :free      | "# client cN"          | "# document dN"
+  longer_keyword  | :free      | "# clients cN: C"      | "# see document dN: D"
+  other_file      | :free      | "# document dN: D"     | "# client cN: C"
+  commented_line  | :free      | "# job: J"             | "# always: why"
+  setting         | :free      | "year: 2026"           | "fact fN: Q?"
+  list            | :free      | ""                     | "list lN: Q?"
+}
+
+// Each file begins with six lines, which end inside a client or a document.
+const rules_start = "year: 2026\noffice: O\nlist job: Q?\nfact p: Q?\ndocument id: ID\nalways: why"
+const clients_start = "year: 2026\n\n\n\nclient a: A\njob: J"
+
+// Returns the number of each line that has lost its heading, with that of the comment to blame.
+fn strays(lines: [Line]) -> List<(Int, Int)> {
+  List.filled_by(lines.size, at => at).filter_map(at => {
+    above = try lines[..at].find_last_where(line => line.role is :heading | :ending)
+    if lines[at].role is :owned and lines[above].role is :ending {
+      (at + 7, above + 7)
+    } else {
+      none
+    }
+  })
+}
+
+fn mistakes_in(lines: [Line], is_rules: Bool) -> List<source.Mistake> {
+  var text: Text = if is_rules { rules_start } else { clients_start }
+  for at, line in lines {
+    text.add("\n" + (if is_rules { line.in_rules } else { line.in_clients }).replace("N", "{at}"))
+  }
+
+  {
+    if is_rules { _ = rules.parse(text) } else { _ = clients.parse(text, rules.parse(rules_start)) }
+  } catch mistakes {
+    return mistakes.all.filter(mistake => not mistake.message.contains("is never requested"))
+  }
+
+  []
+}
+
+test "a line is a mistake just if a comment has ended what it would belong to" (lines: List<Line>) {
+  expected = strays(lines)
+  found = mistakes_in(lines, each(false, true))
+  expect found.map(mistake => mistake.line else 0) == expected.map(stray => stray.0)
+  for at, mistake in found { expect mistake.message.contains("line {expected[at].1}:") }
+}
+
+test "each kind of line ends a client or a document, or doesn't" {
+  line = each(Line.all)
+  expect mistakes_in([line, :answer], each(false, true)).is_empty() == (line.role is not :ending)
+}
