@@ -20,9 +20,6 @@
 - **Can one paper be for items of two lists,** such as a house that was a home and then a rental? We
   say no, since a couple's W-2s from one employer look the same and are two papers. If the titles
   come out the same, the run stops until one is reworded. The alternative is to merge them.
-- **Should a commented-out `client` or `document` line take its lines with it?** It doesn't, so they
-  silently join the one above. The alternative is to refuse them, along with any ordinary comment
-  that looks like such a line.
 - **Should this year's answer replace a carried-over one?** It's refused, so staff have to edit the
   old line. The alternative is a `Record:` line for each fact that they confirm.
 
@@ -39,6 +36,7 @@
 6. (The preparer.) A line of mine that can't be understood stops the run. It's never skipped.
 7. (The preparer.) The output folder holds the packs of one whole run, and a run never removes a
    file that I put there. (One that's saved during a run is an open question, above.)
+8. (The preparer.) Commenting out a client or a document never hands its lines to another.
 
 ## Other rules that a user would notice
 
@@ -62,6 +60,8 @@
 - Names of employers and properties match whatever their capitals or invisible characters, so two
   jobs at one employer need two names.
 - A control character or a word processor's line break is a mistake, even in a comment.
+- Each line that's left under a commented-out heading is reported, with the line of the nearest such
+  comment above it.
 - An item's name has a letter or a digit. It can't be an answer such as "none", "yes" or "TBD",
   even with punctuation or a remark after it, or the intake sheet's blank, `NAME`. It can't contain
   "no others", "for each one", "last year" or a common misspelling of the carried-over mark. Any

@@ -71,8 +71,18 @@ unreadable file, and 3 if the output couldn't be written.
   `no others`, or `none` if there are none at all.
 - `(carried over)` marks something from last year that you expect to still be true. It counts as
   known, and the letter states it if a change could alter the list. If it has changed, edit its line.
-- A line belongs to the nearest `client` line above it, however it's indented. So to comment out a
-  client, or a document in the rules, put `#` before every one of its lines.
+- A line belongs to the nearest `client` line above it, however it's indented.
+
+## Commenting out a client or a document
+
+Put `#` before every one of its lines. A comment that looks like a heading ends the client or the
+document above it, so a line that you miss is reported as a mistake, and never joins another.
+Settings, `fact` lines and `list` lines can still follow it.
+
+A comment looks like a heading if, after its `#` signs and spaces, it begins with `client WORD:` in
+the clients file, or with `document WORD:` or `document WORD for each WORD:` in the rules. A note
+such as `# client called: back Friday` can't be told from a heading, so it counts as one. Reword it,
+as in `# Client called: back Friday`, since only lower-case keywords count.
 
 ## What's proved, and what's tested
 
@@ -101,10 +111,11 @@ It's also proved that a run saves at most once, and only after both files have b
 
 These are only tested:
 
-- **Reading the two files,** including that a line that makes no sense stops the run. All that's
-  proved is that the result is well formed: a reason uses only declared facts, of the client or of
-  its own list, and no list has a name twice. Which spellings count as the same name is only tested.
-  So are telling a name from a mistyped answer, and that no two of a client's papers share a title.
+- **Reading the two files,** including that a line that makes no sense, or whose heading is
+  commented out, stops the run. All that's proved is that the result is well formed: a reason uses
+  only declared facts, of the client or of its own list, and no list has a name twice. Which
+  spellings count as the same name is only tested. So are telling a name from a mistyped answer, and
+  that no two of a client's papers share a title.
 - **Several unnamed employers or properties.** In the proofs, one stands for all that haven't been
   named in its list. The tests try two.
 - **The sheets.** On generated rules and clients, with up to two lists and two named items in a

@@ -39,7 +39,7 @@ const id_letters = ascii_set("abcdefghijklmnopqrstuvwxyz0123456789_-")
 type Reader { has_year: Bool = false, drafts: Map<Text, Draft> = Map(), section: Section = :top }
 
 // The lines under a `client` line that had a mistake are skipped, as they belong to nobody.
-type Section = top | client(Text) | skipped
+type Section = top | client(Text) | skipped | commented_out(line: Int)
 
 type Draft {
   client: Client,
@@ -49,11 +49,21 @@ type Draft {
 
 pub fn parse(text: Str, book: Rules) -> List<Client> fails Mistakes {
   var reader = Reader {}
-  mistakes = source.each_line(text, (_, line) => reader.read_line(line, book))
+  mistakes = source.each_line(text, (number, line) => match line {
+    :plain(written) => reader.read_line(written, book)
+    :comment(written) => reader.read_comment(number, written)
+  })
+
   if not mistakes.is_empty() { fail Mistakes { all: mistakes } }
   if not reader.has_year { fail source.missing("year") }
 
   reader.drafts.map((_, draft) => draft.client)
+}
+
+// A comment that looks like a `client` line ends the client above, who mustn't get its lines.
+fn Reader.read_comment(edit self, number: Int, comment: Str) {
+  (head, some(_)) = comment.cut(':') else return
+  if head.words().list() is ["client", _] { @section = :commented_out(number) }
 }
 
 fn Reader.read_line(edit self, line: Str, book: Rules) {
@@ -74,6 +84,7 @@ fn Reader.read_line(edit self, line: Str, book: Rules) {
     else => match @section {
       :client(id) => @drafts[id].read_line(line, book)
       :skipped => {}
+      :commented_out(comment_line) => fail source.stray_line(comment_line)
       :top => fail Problem { message: "this line belongs under a `client` line" }
     }
   }

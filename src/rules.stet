@@ -73,11 +73,15 @@ type Reader {
   claim is_consistent(@topics, @documents)
 
 // The lines under a `document` line that had a mistake are skipped, as they'd only repeat it.
-type Section = top | document(Text) | skipped
+type Section = top | document(Text) | skipped | commented_out(line: Int)
 
 pub fn parse(text: Str) -> Rules fails Mistakes {
   var reader = Reader {}
-  var mistakes = source.each_line(text, (number, line) => reader.read_line(number, line))
+  var mistakes = source.each_line(text, (number, line) => match line {
+    :plain(written) => reader.read_line(number, written)
+    :comment(written) => reader.read_comment(number, written)
+  })
+
   if not mistakes.is_empty() { fail Mistakes { all: mistakes } }
 
   for name, document in reader.documents {
@@ -97,6 +101,14 @@ pub fn parse(text: Str) -> Rules fails Mistakes {
     topics: reader.topics,
     documents: reader.documents,
     titles: reader.titles,
+  }
+}
+
+// A comment that looks like a `document` line ends the document above, which mustn't get its lines.
+fn Reader.read_comment(edit self, number: Int, comment: Str) {
+  (head, some(_)) = comment.cut(':') else return
+  if head.words().list() is ["document", _] | ["document", _, "for", "each", _] {
+    @section = :commented_out(number)
   }
 }
 
@@ -191,6 +203,7 @@ fn Reader.current_document(self) -> Text? {
   match @section {
     :document(name) => name
     :skipped => none
+    :commented_out(comment_line) => fail source.stray_line(comment_line)
     :top => fail Problem { message: "this line belongs under a `document` line" }
   }
 }

@@ -10,14 +10,23 @@ pub data Mistake { line: Int?, message: Text }
 // How reading a file fails. All of its mistakes are reported at once.
 pub data Mistakes { all: List<Mistake> }
 
-// Calls `read_line` with each line that isn't blank or a comment, and returns the problems that it
-// had. The line comes trimmed, with one space between its words.
-pub fn each_line(text: Str, read_line: fn(Int, Str) fails Problem) -> List<Mistake> {
+// A comment comes without the # signs and spaces that it begins with.
+pub type Line = plain(Str) | comment(Str)
+
+const comment_marks = ascii_set("# ")
+
+// Calls `read_line` with each line that isn't blank, and returns the problems that it had. The line
+// comes trimmed, with one space between its words.
+pub fn each_line(text: Str, read_line: fn(Int, Line) fails Problem) -> List<Mistake> {
   var mistakes = List<Mistake>()
   for index, raw in text.trim_prefix("\u{feff}").lines() {
     {
       line = tidy(raw)
-      if not line.is_empty() and not line.starts_with("#") { read_line(index + 1, line) }
+      if line.starts_with("#") {
+        read_line(index + 1, :comment(line[line.skip(0, comment_marks)..]))
+      } else if not line.is_empty() {
+        read_line(index + 1, :plain(line))
+      }
     } catch problem {
       mistakes.push(Mistake { line: index + 1, message: problem.message })
     }
@@ -60,6 +69,14 @@ pub fn key(text: Str) -> Text {
 pub fn split(line: Str) -> (Str, Str) {
   (head, some(text)) = line.cut(':') else fail Problem { message: "this line needs a colon" }
   (head.trim(), text.trim())
+}
+
+// The problem with a line whose client or document has been ended by a comment.
+pub fn stray_line(comment_line: Int) -> Problem {
+  Problem {
+    message: "this line is under the commented-out heading on line {comment_line}: "
+      + "comment out the rest of its lines, or reword the comment",
+  }
 }
 
 pub fn required(text: Str, what: Str) -> Str {
