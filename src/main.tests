@@ -156,6 +156,20 @@ test "one client's mistake stops every pack from being written" with scenarios {
   })
 }
 
+test "an id that passes the check can be saved, and any other is a mistake" with scenarios {
+  id = each("a", "-", "_", "0", ".", "é").repeat(each(1, 2, 128, 254, 255, 256, 5000))
+  with_tool(() => {
+    write_file("clients", "year: 2026\nclient {id}: Ada")
+    checked = run_command("rules clients")
+    expect run_command(write_all) == checked
+    if checked.exit_code == 0 {
+      expect read_file("packs/{id}/letter.txt") is not none
+    } else {
+      expect checked.exit_code == 1 and checked.stderr.starts_with("packs: clients:2: ")
+    }
+  })
+}
+
 test "whatever fails, the folder has the old packs or the new ones" with scenarios {
   with_tool(() => {
     write_later_clients()
