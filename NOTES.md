@@ -66,7 +66,8 @@
   even with punctuation or a remark after it, or the intake sheet's blank, `NAME`. It can't contain
   "no others", "for each one", "last year" or a common misspelling of the carried-over mark. Any
   other text on a list's line is taken for a name.
-- A client's id, which names their folder, has only lower-case letters, digits, _ and -.
+- A client's id, which names their folder, has only lower-case letters, digits, _ and -, and at most
+  255 of them.
 - Parentheses and `not` can be nested 200 deep.
 - The output folder's parent has to exist. Its `.packs` file lists what the last run wrote. Files
   such as .DS_Store, which a file browser leaves there, are discarded. Any other file or folder that

@@ -35,6 +35,7 @@ pub fn Client.named_items(self, list: Str) -> List<Item> {
 
 // An id names the client's folder, so it has no capitals, which some disks ignore.
 const id_letters = ascii_set("abcdefghijklmnopqrstuvwxyz0123456789_-")
+const max_id_size = 255  // Disks allow no longer name.
 
 type Reader { has_year: Bool = false, drafts: Map<Text, Draft> = Map(), section: Section = :top }
 
@@ -93,6 +94,10 @@ fn Reader.read_line(edit self, line: Str, book: Rules) {
 fn Reader.add_client(edit self, id: Str, name: Str) {
   if not id.bytes.all(byte => id_letters.has(byte)) {
     fail Problem { message: "an id has only lower-case letters, digits, _ and -" }
+  }
+
+  if id.size > max_id_size {
+    fail Problem { message: "an id has at most {max_id_size} characters" }
   }
 
   if @drafts.has(id) { fail Problem { message: "there's already a client `{id}`" } }

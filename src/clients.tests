@@ -266,9 +266,7 @@ test "other comments, and a client who's commented out whole, are ignored" {
 }
 
 test "an id has at most 255 characters" {
-  book = rules.parse(samples.rules_text)
-  expect parse("year: 2026\nclient {"a".repeat(255)}: Ada", book)[0].id.size == 255
-  expect parse("year: 2026\nclient {"a".repeat(256)}: Ada\nowns_home: no", book) fails Mistakes {
-    all,
-  } and all == [source.Mistake { line: 2, message: "an id has at most 255 characters" }]
+  expect parse_ann("client {"a".repeat(255)}: Ada") succeeds
+  expect parse_ann("client {"a".repeat(256)}: Ada\nowns_home: no") fails Mistakes { all }
+    and all == [source.Mistake { line: 3, message: "an id has at most 255 characters" }]
 }

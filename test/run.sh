@@ -37,6 +37,12 @@ test -L packs/link
 expect_exit 3 write_packs --out .
 test -f packs/okafor/letter.txt
 
+# The longest id fits on a real disk.
+id=$(printf '%0255d' 0)
+printf 'year: 2026\nclient %s: Ada\n' "$id" > longest
+expect_exit 0 "$PROGRAM" "$examples/rules.txt" longest --out packs_of_longest
+test -f "packs_of_longest/$id/letter.txt"
+
 expect_exit 2 "$PROGRAM" missing missing
 expect_text err 'no such file or folder'
 
