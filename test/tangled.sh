@@ -1,0 +1,60 @@
+#!/bin/sh
+# Runs documents on both sides of the real limit on work through the built program.
+set -eu
+
+# Prints the text for each number from 1 to a count, with that number in place of N.
+numbered() {
+  awk -v count="$1" -v text="$2" 'BEGIN {
+    for (i = 1; i <= count; i++) { line = text; gsub(/N/, i, line); print line }
+  }'
+}
+
+# These write the two files, whose last lines come from standard input.
+write_rules() {
+  printf 'year: 2026\noffice: O\nlist rental: Which?\n' > rules
+  numbered 50 'fact lives_in_sN: Q?\nfact in_sN for each rental: Q?' >> rules
+  cat >> rules
+}
+
+write_client() {
+  printf 'year: 2026\nclient first: A\nrental: none\nclient reyes: B\n' > clients
+  numbered "$1" 'rental: N Elm' >> clients
+  cat >> clients
+}
+
+state_reason='for each rental when in_sN and not lives_in_sN: why'
+write_states() {
+  { echo 'document nonresident: Returns'; numbered "$1" "$state_reason"; } | write_rules
+}
+
+# Giving up takes a few seconds. The timeout leaves room for a busy machine.
+expect_giving_up() {
+  code=0
+  timeout 30 "$PROGRAM" rules clients "$@" > out 2> err || code=$?
+  if [ "$code" != 1 ] || [ -s out ] || ! grep -q '`nonresident`.*`reyes`.*split' err; then
+    echo "expected to give up, but got exit code $code: $(cat out err)"
+    exit 1
+  fi
+}
+
+expect_counts() {
+  counts=$1
+  shift
+  "$PROGRAM" rules clients "$@" > out
+  grep -Eq "^reyes +$counts\$" out || { echo "expected $counts, but got: $(cat out)"; exit 1; }
+}
+
+write_client 1 < /dev/null
+write_states 16
+expect_counts '0 +1 +0 +49' --out packs
+
+numbered 50 "document nonresident_N: Return N\n$state_reason" | write_rules
+expect_counts '0 +50 +0 +151'
+
+write_states 50
+cp -R packs earlier
+expect_giving_up --out packs
+diff -r earlier packs
+
+{ echo 'rental: no others'; numbered 50 'lives_in_sN: no\nin_sN for 1 Elm: yes'; } | write_client 1
+expect_counts '1 +0 +0 +0'
