@@ -8,6 +8,9 @@ part proofs/diagram
 pub const no = -2
 pub const yes = -1
 
+// The most choices that may be worked out. Each takes time, and memory that's kept to the end.
+const max_steps = 4_000_000
+
 // Tests the subject at `level`. Its branches lead to lower levels.
 data Node { level: Int, if_yes: Int, if_no: Int }
 
@@ -18,6 +21,7 @@ pub type Diagram {
   ids: Map<Node, Int> = Map(),
   choices: Map<(Int, Int, Int), Int> = Map(),  // what `choose` has already worked out
 }
+  claim @choices.size <= max_steps
   claim every level, subject in @subjects { @levels.get(subject) == level }
   claim every subject, level in @levels {
     0 <= level < @subjects.size and @subjects[level] == subject

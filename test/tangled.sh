@@ -9,6 +9,8 @@ numbered() {
   }'
 }
 
+joined() { numbered "$@" | tr '\n' ' '; }
+
 # These write the two files, whose last lines come from standard input.
 write_rules() {
   printf 'year: 2026\noffice: O\nlist rental: Which?\n' > rules
@@ -58,3 +60,30 @@ diff -r earlier packs
 
 { echo 'rental: no others'; numbered 50 'lives_in_sN: no\nin_sN for 1 Elm: yes'; } | write_client 1
 expect_counts '1 +0 +0 +0'
+
+# Carried-over facts settle the list at once, but it's as hard to tell which of them matter.
+{
+  echo 'rental: no others (carried over)'
+  numbered 50 'lives_in_sN: no (carried over)\nin_sN for 1 Elm: no (carried over)'
+} | write_client 1
+expect_giving_up
+
+# The limit is for the whole document, so many papers that are each below it can't add up to hours.
+tangle="(lives_in_s50 $(joined 16 'or lives_in_sN'))"
+tangle="$tangle and (in_s50 $(joined 16 'or (in_sN and lives_in_sN)'))"
+printf 'document nonresident for each rental: Return for {rental}\nwhen %s: why\n' "$tangle" \
+  | write_rules
+write_client 1 < /dev/null
+expect_counts '0 +2 +0 +[0-9]+'
+write_client 3000 < /dev/null
+expect_giving_up
+
+# Nor can its reasons, which are each tried alone once it's known to be needed. Taken together,
+# these are easy, as the first puts each state's two facts side by side.
+{
+  printf 'document nonresident: Returns\nalways: why\n'
+  echo "for each rental when in_s50 $(joined 16 'and in_sN and lives_in_sN'): why"
+  numbered 3000 "for each rental when $tangle: reason N"
+} | write_rules
+write_client 0 < /dev/null
+expect_giving_up
