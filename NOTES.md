@@ -14,9 +14,6 @@
   and then swaps it for the new one. A file that's saved there in between, about a tenth of a second
   for 800 clients, is lost, which breaks rule 7. The alternative is to keep the old folder beside
   the new one until it's been checked again, which needs the right to edit their parent.
-- **Should a run give up on a document that's too tangled?** We set no limit, so one with some 25
-  pairs of unknown facts can use all of the memory, and no client gets a pack (see README.md). The
-  alternatives are to stop at a limit and name the document, or to ask a few needless questions.
 - **Can one paper be for items of two lists,** such as a house that was a home and then a rental? We
   say no, since a couple's W-2s from one employer look the same and are two papers. If the titles
   come out the same, the run stops until one is reworded. The alternative is to merge them.
@@ -37,6 +34,8 @@
 7. (The preparer.) The output folder holds the packs of one whole run, and a run never removes a
    file that I put there. (One that's saved during a run is an open question, above.)
 8. (The preparer.) Commenting out a client or a document never hands its lines to another.
+9. (The preparer.) If a run succeeds, every pack is exact. Giving up on a tangled document never
+   drops a document or adds a question.
 
 ## Other rules that a user would notice
 
@@ -68,6 +67,8 @@
   other text on a list's line is taken for a name.
 - A client's id, which names their folder, has only lower-case letters, digits, _ and -, and at most
   255 of them.
+- Only the first document that's too tangled is reported, at its line in the rules file. A paper
+  that's been received takes none of the limit.
 - Parentheses and `not` can be nested 200 deep.
 - The output folder's parent has to exist. Its `.packs` file lists what the last run wrote. Files
   such as .DS_Store, which a file browser leaves there, are discarded. Any other file or folder that

@@ -20,8 +20,8 @@ the summary. As answers and documents come in, add them to the clients file and 
 
 Each run replaces the whole output folder, with packs that only you can read. If you've added or
 edited anything in it, the run stops and changes nothing. But don't save a file there during a run,
-as it can be lost. The exit code is 1 for mistakes in your files, 2 for a wrong option or an
-unreadable file, and 3 if the output couldn't be written.
+as it can be lost. The exit code is 1 for mistakes in your files or a document that's too tangled, 2
+for a wrong option or an unreadable file, and 3 if the output couldn't be written.
 
 ## The rules file
 
@@ -84,12 +84,35 @@ the clients file, or with `document WORD:` or `document WORD for each WORD:` in 
 such as `# client called: back Friday` can't be told from a heading, so it counts as one. Reword it,
 as in `# Client called: back Friday`, since only lower-case keywords count.
 
+## A document that's too tangled
+
+There's a limit on the work for one client's document, with all of its employers or properties
+together. Past it, the run names the document and the client, and stops without writing any pack. It
+never guesses, or asks needless questions, to get by. Split that document into several, or record
+more of that client's facts for this year.
+
+What's costly is one document with many reasons that each pair a different fact about a property
+with a different fact about the client, as in `for each rental when in_ohio and not lives_in_ohio`
+for each state. If those facts are unknown or carried over, each further state doubles the work.
+
+| The client's rentals | States that fit in one such document |
+|-|-|
+| 1 | 18 |
+| 2 | 14 |
+| 10 | 11 |
+| 100 | 8 |
+| 3,000 | 5 |
+
+All 50 fit if the client's facts are known this year, or if each state has its own document. The
+limit is four million steps, and not a time, so it's the same on every machine, with or without
+`--out`. Reaching it takes a second or two and about 500 MB, on top of what the rest of the run uses.
+
 ## What's proved, and what's tested
 
 The proofs start from the rules and a client's facts as they were read, and end at the client's pack:
 each document's status and reasons, the questions, and the carried-over facts to state.
-src/meaning.stet says what the rules mean, apart from the code. For any rules and any client, it's
-proved that:
+src/meaning.stet says what the rules mean, apart from the code. For any rules and any client who
+gets a pack, it's proved that:
 
 - Each document is in the pack once, or once for each employer or property, and a condition about an
   employer or a property is judged on that one's own facts.
@@ -107,7 +130,8 @@ proved that:
 - A question about an unnamed employer or property comes with its list's question, and putting a
   question into words can't crash.
 
-It's also proved that a run saves at most once, and only after both files have been accepted.
+It's also proved that a run saves at most once, and only after both files have been accepted. If it
+gives up on a document, it saves nothing, prints no summary and fails.
 
 These are only tested:
 
@@ -116,6 +140,9 @@ These are only tested:
   only declared facts, of the client or of its own list, and no list has a name twice. Which
   spellings count as the same name is only tested. So are telling a name from a mistyped answer, and
   that no two of a client's papers share a title.
+- **When a run gives up.** The proofs would allow giving up on any document, and bound only the
+  steps that are kept in memory for one decision. It's tested that the generated clients and the
+  large cases get their packs, and that a document's papers and reasons share one limit.
 - **Several unnamed employers or properties.** In the proofs, one stands for all that haven't been
   named in its list. The tests try two.
 - **The sheets.** On generated rules and clients, with up to two lists and two named items in a
@@ -127,8 +154,4 @@ These are only tested:
   folder before the run.
 
 It isn't proved that a run finishes, or that the rest of it doesn't crash. A thousand clients with
-200 documents take about a second. But exact answers are costly if a single document pairs up dozens
-of facts that are unknown or carried over, and nothing stops a run from using all of the memory.
-Take one document with a reason for each state, as in `for each rental when in_ohio and not
-lives_in_ohio`, and a new client with one rental. Ten states take no time, 20 take 5 seconds and
-840 MB, and each further one doubles that. A document for each state avoids it.
+200 documents take about a second.

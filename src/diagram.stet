@@ -8,20 +8,25 @@ part proofs/diagram
 pub const no = -2
 pub const yes = -1
 
-// The most choices that may be worked out. Each takes time, and memory that's kept to the end.
-const max_steps = 4_000_000
+// A step works out one choice, and its memory is kept to the end. Counting them, and not seconds,
+// gives the same result on any machine. The tables double at 2^22 entries, so this is just below.
+pub const max_steps = 4_000_000
+pub type Steps = Int where 0 <= it <= max_steps
+
+pub data OutOfSteps {}
 
 // Tests the subject at `level`. Its branches lead to lower levels.
 data Node { level: Int, if_yes: Int, if_no: Int }
 
 pub type Diagram {
+  pub readonly steps_left: Steps,
   subjects: List<Subject> = [],
   levels: Map<Subject, Int> = Map(),
   nodes: List<Node> = [],
   ids: Map<Node, Int> = Map(),
   choices: Map<(Int, Int, Int), Int> = Map(),  // what `choose` has already worked out
 }
-  claim @choices.size <= max_steps
+  claim @choices.size + @steps_left <= max_steps
   claim every level, subject in @subjects { @levels.get(subject) == level }
   claim every subject, level in @levels {
     0 <= level < @subjects.size and @subjects[level] == subject
@@ -38,12 +43,14 @@ pub spec fn Diagram.value(self, id: Int, world: World) -> Bool {
   follow(@nodes, @subjects, id, world)
 }
 
-pub fn Diagram.new() -> Diagram { Diagram {} }
+pub fn Diagram.new(steps_left: Steps) -> Diagram { Diagram { steps_left } }
 
 // Returns the id of what's left of the formula once the known facts are filled in.
 pub fn Diagram.add_formula(edit self, formula: Formula, known: Known) -> Int {
-  claim @has(result) and grows(old self, self)
-  claim every world: World { @value(result, world) == holds(formula, known, world) }
+  claim if succeeds { @has(result) and grows(old self, self) }
+  claim if succeeds {
+    every world: World { @value(result, world) == holds(formula, known, world) }
+  }
 
   match formula {
     :fact(subject) => {
@@ -187,7 +194,9 @@ fn Diagram.add_node(edit self, node: Node) -> Int {
 fn Diagram.choose(edit self, condition: Int, first: Int, second: Int) -> Int {
   proved require @has(condition) and @has(first) and @has(second)
 
-  claim is_choice(@nodes, @subjects, condition, first, second, result) and grows(old self, self)
+  claim if succeeds {
+    is_choice(@nodes, @subjects, condition, first, second, result) and grows(old self, self)
+  }
 
   if condition == yes or first == second { return first }
   if condition == no { return second }
@@ -200,6 +209,9 @@ fn Diagram.choose(edit self, condition: Int, first: Int, second: Int) -> Int {
   if_yes = @choose(a.if_yes, b.if_yes, c.if_yes)
   if_no = @choose(a.if_no, b.if_no, c.if_no)
   id = @add_node(Node { level, if_yes, if_no })
+
+  if @steps_left == 0 { fail OutOfSteps {} }
+  @steps_left -= 1
   @choices[(condition, first, second)] = id
   id
 }

@@ -1,5 +1,5 @@
 // Conditions over facts that may be unknown, and what can be concluded from them.
-import ./diagram
+import ./diagram { Steps }
 
 // Whom or what a fact is about.
 pub type Item =
@@ -78,20 +78,25 @@ pub spec fn turns_on(formula: Formula, known: Known, subjects: Set<Subject>) -> 
 }
 
 // This is exact, where the usual three-valued truth tables aren't: `a or not a` is true though `a`
-// is unknown, and `a or (a and b)` doesn't depend on `b`.
-pub fn decide(formula: Formula, known: Known) -> Verdict {
-  claim (result is :yes) == is_certain(formula, known)
-  claim (result is :no) == is_ruled_out(formula, known)
-  claim if result is :depends_on(subjects) {
+// is unknown, and `a or (a and b)` doesn't depend on `b`. If the steps run out, it fails and
+// doesn't guess.
+pub fn decide(formula: Formula, known: Known, edit steps_left: Steps) -> Verdict {
+  claim if succeeds { (result is :yes) == is_certain(formula, known) }
+  claim if succeeds { (result is :no) == is_ruled_out(formula, known) }
+  claim if succeeds and result is :depends_on(subjects) {
     not subjects.is_empty() and turns_on(formula, known, subjects)
   }
 
-  claim every subject: Subject {
-    matters(formula, known, subject) == (result is :depends_on(subjects) and subjects.has(subject))
+  claim if succeeds {
+    every subject: Subject {
+      matters(formula, known, subject)
+        == (result is :depends_on(subjects) and subjects.has(subject))
+    }
   }
 
-  var graph = diagram.Diagram.new()
+  var graph = diagram.Diagram.new(steps_left)
   root = graph.add_formula(formula, known)
+  steps_left = graph.steps_left
 
   // There is at least one world, so nothing is both certain and ruled out.
   spec blank = World { truths: SpecSet() }

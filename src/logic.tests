@@ -1,5 +1,10 @@
 fn fact(topic: Str) -> Formula { :fact(Subject { topic }) }
 
+fn verdict(formula: Formula, known: Known) -> Verdict {
+  var steps_left: Steps = diagram.max_steps
+  decide(formula, known, edit steps_left)
+}
+
 fn depends_on(topics: [Text]) -> Verdict {
   :depends_on(Set.of(topics.map(topic => Subject { topic })))
 }
@@ -7,25 +12,25 @@ fn depends_on(topics: [Text]) -> Verdict {
 fn knowing(topic: Str, value: Bool) -> Known { Map.of_pairs([(Subject { topic }, value)]) }
 
 test "an unknown fact is neither a yes nor a no" {
-  expect decide(fact("a"), Map()) == depends_on(["a"])
-  expect decide(:opposite(fact("a")), Map()) == depends_on(["a"])
+  expect verdict(fact("a"), Map()) == depends_on(["a"])
+  expect verdict(:opposite(fact("a")), Map()) == depends_on(["a"])
 }
 
 test "one known fact can settle a condition" {
-  expect decide(:all_of([fact("a"), fact("b")]), knowing("a", false)) == :no
-  expect decide(:all_of([fact("a"), fact("b")]), knowing("a", true)) == depends_on(["b"])
-  expect decide(:any_of([fact("a"), fact("b")]), knowing("a", true)) == :yes
+  expect verdict(:all_of([fact("a"), fact("b")]), knowing("a", false)) == :no
+  expect verdict(:all_of([fact("a"), fact("b")]), knowing("a", true)) == depends_on(["b"])
+  expect verdict(:any_of([fact("a"), fact("b")]), knowing("a", true)) == :yes
 }
 
 test "a fact that's mentioned but can't matter is left out" {
-  expect decide(:any_of([fact("a"), :opposite(fact("a"))]), Map()) == :yes
-  expect decide(:all_of([fact("a"), :opposite(fact("a"))]), Map()) == :no
-  expect decide(:any_of([fact("a"), :all_of([fact("a"), fact("b")])]), Map()) == depends_on(["a"])
+  expect verdict(:any_of([fact("a"), :opposite(fact("a"))]), Map()) == :yes
+  expect verdict(:all_of([fact("a"), :opposite(fact("a"))]), Map()) == :no
+  expect verdict(:any_of([fact("a"), :all_of([fact("a"), fact("b")])]), Map()) == depends_on(["a"])
 }
 
 test "thousands of unknown facts are decided without trying every answer" {
   pairs = List.filled_by(2000, i => Formula.all_of([fact("a{i}"), fact("b{i}")]))
-  expect decide(:any_of(pairs), Map()) is :depends_on(subjects) and subjects.size == 4000
+  expect verdict(:any_of(pairs), Map()) is :depends_on(subjects) and subjects.size == 4000
 }
 
 // Formulas over only four facts, so that they often repeat one.
@@ -76,5 +81,5 @@ test "agrees with a truth table" (sample: Sample, answers: [Bool?; 4]) {
     depends_on(matter)
   }
 
-  expect decide(sample.formula(), known) == expected
+  expect verdict(sample.formula(), known) == expected
 }

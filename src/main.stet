@@ -82,12 +82,24 @@ fn run(options: Options) {
   claim output.save.calls.size <= 1
   claim before output.save(_, _) { rules.parse returned _ and clients.parse returned _ }
 
+  // A run that gives up on any client's pack saves nothing, prints no summary and fails.
+  claim before output.save(_, _) { packs.plan never failed _ }
+  claim before io.write_stdout(_) { packs.plan never failed _ }
+  claim if succeeds { packs.plan never failed _ }
+
   book = load(options.rules, text => rules.parse(text))
   everyone = load(options.clients, text => clients.parse(text, book))
   var rows: List<List<Text>> = [["Client", "To bring", "Undecided", "Received", "Questions"]]
   var sheets = List<Sheet>()
   for client in everyone {
-    pack = packs.plan(book, client)
+    pack = packs.plan(book, client) catch tangled {
+      line = book.documents[tangled.document].line
+      fail Failure.mistakes([
+        "{options.rules}:{line}: `{tangled.document}` is too tangled to work out for client "
+          + "`{client.id}`: split it into several documents, with fewer facts in each",
+      ])
+    }
+
     rows.push(summary_row(pack, client))
     sheets.append(sheets_for(pack, book, client, options.html))
   }

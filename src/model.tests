@@ -113,3 +113,22 @@ test "a pack agrees with trying every possibility" (case: Case) {
   expect labels(pack.questions) == fact_labels(expected.questions)
   expect labels(pack.assumptions) == fact_labels(expected.assumptions)
 }
+
+test "a limit gives the whole pack or none, and a higher one never does worse" (case: Case) {
+  practice = case.practice()
+  book = rules.parse(practice.rules_text)
+  client = clients.parse(practice.clients_text, book)[0]
+  whole = packs.plan(book, client)
+  var was_enough = false
+  for limit in [0, 1, 2, 4, 8, 16, 32, 64, 128, 1000] {
+    pack = packs.plan(book, client, limit) catch tangled {
+      expect not was_enough and book.documents.has(tangled.document)
+      continue
+    }
+
+    expect pack == whole
+    was_enough = true
+  }
+
+  expect was_enough
+}

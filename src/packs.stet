@@ -1,7 +1,8 @@
 // Works out what one client has to bring, and what's still worth asking them.
 import ./clients { Client, Paper }
+import ./diagram { Steps }
 import ./logic {
-  Item, Known, Subject, World, agree_on, holds, is_certain, is_ruled_out, matters,
+  Formula, Item, Known, Subject, Verdict, World, agree_on, holds, is_certain, is_ruled_out, matters,
   only_mentions_count, turns_on,
 }
 import ./meaning {
@@ -21,6 +22,13 @@ pub type Status = received | needed(Why) | undecided(questions: Set<Subject>) | 
 // A paper can be needed before we know why, as when it's for those who are married and also for
 // those who aren't.
 pub type Why = all_of(List<Ground>) | one_of(List<Ground>)
+
+// Working out this document exactly would take too many steps, so the client gets no pack.
+pub data TooTangled { document: Text }
+
+// The steps that one client has left for each document. All of a document's papers, reasons and
+// carried-over facts draw on the same steps, or thousands of them could each take the limit.
+type Budget { limit: Steps, steps_left: Map<Text, Steps> = Map() }
 
 spec fn is_surely_owed(paper: Paper, book: Rules, client: Client) -> Bool {
   every world: World { is_owed(paper, book, client, client.known, world) }
@@ -135,68 +143,93 @@ spec fn is_right(status: Status, request: Request, client: Client) -> Bool {
   }
 }
 
-pub fn plan(book: Rules, client: Client) -> Pack {
+pub fn plan(book: Rules, client: Client, limit: Steps = diagram.max_steps) -> Pack {
   // Every request gets one entry, with the status and the reasons that the known facts support.
-  claim result.entries.map(entry => entry.request) == requests.expand(book, client)
-  claim every entry in result.entries { is_right(entry.status, entry.request, client) }
+  claim if succeeds {
+    result.entries.map(entry => entry.request) == requests.expand(book, client)
+  }
+
+  claim if succeeds {
+    every entry in result.entries { is_right(entry.status, entry.request, client) }
+  }
 
   // No paper is listed twice.
-  claim result.entries.all_distinct(entry => entry.request.paper)
+  claim if succeeds { result.entries.all_distinct(entry => entry.request.paper) }
 
   // However the unknown facts turn out, no paper that's still owed was dropped.
-  claim every paper: Paper {
-    every world: World {
-      if is_owed(paper, book, client, client.known, world) {
-        any entry in result.entries {
-          entry.request.paper == paper and entry.status is :needed(_) | :undecided(_)
+  claim if succeeds {
+    every paper: Paper {
+      every world: World {
+        if is_owed(paper, book, client, client.known, world) {
+          any entry in result.entries {
+            entry.request.paper == paper and entry.status is :needed(_) | :undecided(_)
+          }
         }
       }
     }
   }
 
   // No paper is requested in vain or a second time, and none that's certain is held back.
-  claim every entry in result.entries {
-    (entry.status is :needed(_)) == is_surely_owed(entry.request.paper, book, client)
+  claim if succeeds {
+    every entry in result.entries {
+      (entry.status is :needed(_)) == is_surely_owed(entry.request.paper, book, client)
+    }
   }
 
-  claim every entry in result.entries {
-    if entry.status is :needed(why) { gives_sure_reasons(why, entry.request.paper, book, client) }
+  claim if succeeds {
+    every entry in result.entries {
+      if entry.status is :needed(why) { gives_sure_reasons(why, entry.request.paper, book, client) }
+    }
   }
 
-  claim every entry in result.entries {
-    if entry.status is :needed(:one_of(offered)) {
-      offers_possible_reasons(offered, entry.request.paper, book, client)
+  claim if succeeds {
+    every entry in result.entries {
+      if entry.status is :needed(:one_of(offered)) {
+        offers_possible_reasons(offered, entry.request.paper, book, client)
+      }
     }
   }
 
   // Each question could change whether some paper is still owed.
-  claim every question in result.questions {
-    any entry in result.entries {
-      entry.status is :undecided(_)
-        and could_change(entry.request.paper, question, book, client, client.known)
+  claim if succeeds {
+    every question in result.questions {
+      any entry in result.entries {
+        entry.status is :undecided(_)
+          and could_change(entry.request.paper, question, book, client, client.known)
+      }
     }
   }
 
   // Two clients who give the same answers owe the same papers, so no question is missing.
-  claim every paper: Paper { is_settled_by(result.questions, paper, book, client) }
-  claim result.can_be_worded(book)
+  claim if succeeds {
+    every paper: Paper { is_settled_by(result.questions, paper, book, client) }
+  }
+
+  claim if succeeds { result.can_be_worded(book) }
 
   // A fact is stated just if it was carried over, and a change in it could change what's owed.
-  claim every subject: Subject {
-    result.assumptions.has(subject)
-      == (client.carried.has(subject) and any entry in result.entries {
-        could_change(entry.request.paper, subject, book, client, confirmed_facts(client))
-      })
+  claim if succeeds {
+    every subject: Subject {
+      result.assumptions.has(subject)
+        == (client.carried.has(subject) and any entry in result.entries {
+          could_change(entry.request.paper, subject, book, client, confirmed_facts(client))
+        })
+    }
   }
 
   // However stale the carried-over facts that aren't stated may be, they hide no paper and add
   // none.
-  claim every paper: Paper {
-    needs_no_other_checks(result.assumptions, paper, book, client)
+  claim if succeeds {
+    every paper: Paper {
+      needs_no_other_checks(result.assumptions, paper, book, client)
+    }
   }
 
-  entries = requests.expand(book, client)
-    .map(request => { Entry { request, status: assess(request, client) } })
+  var budget = Budget { limit }
+  entries = requests.expand(book, client).map(request => {
+    Entry { request, status: assess(request, client, edit budget) }
+  })
+
   prove every entry in entries { is_owed_as_entered(entry, book, client) } by {
     entry_follows_rules(entry, book, client)
   }
@@ -217,7 +250,7 @@ pub fn plan(book: Rules, client: Client) -> Pack {
   }
 
   confirmed = confirmed_facts(client)
-  assumptions = facts_to_state(entries, client, confirmed)
+  assumptions = facts_to_state(entries, client, confirmed, edit budget)
   prove every entry in entries {
     every subject: Subject {
       could_change(entry.request.paper, subject, book, client, confirmed)
@@ -236,27 +269,35 @@ pub fn plan(book: Rules, client: Client) -> Pack {
   Pack { entries, questions, assumptions }
 }
 
-fn assess(request: Request, client: Client) -> Status {
-  claim is_right(result, request, client)
+fn Budget.decide(edit self, paper: Paper, formula: Formula, known: Known) -> Verdict {
+  edit steps_left = @steps_left.get_or_insert(paper.document, @limit)
+  logic.decide(formula, known, edit steps_left) catch diagram.OutOfSteps(_) {
+    fail TooTangled { document: paper.document }
+  }
+}
+
+fn assess(request: Request, client: Client, edit budget: Budget) -> Status {
+  claim if succeeds { is_right(result, request, client) }
 
   if client.received.has(request.paper) { return :received }
 
-  match logic.decide(request.formula(), client.known) {
-    :yes => :needed(explain(request.grounds, client.known))
+  match budget.decide(request.paper, request.formula(), client.known) {
+    :yes => :needed(explain(request, client.known, edit budget))
     :no => :not_needed
     :depends_on(subjects) => :undecided(subjects)
   }
 }
 
-fn explain(grounds: [Ground], known: Known) -> Why {
-  claim is_explained(result, grounds, known)
+fn explain(request: Request, known: Known, edit budget: Budget) -> Why {
+  claim if succeeds { is_explained(result, request.grounds, known) }
 
-  certain = grounds.filter(ground => logic.decide(ground.formula, known) is :yes)
+  certain =
+    request.grounds.filter(ground => budget.decide(request.paper, ground.formula, known) is :yes)
   if not certain.is_empty() { return :all_of(certain) }
 
   // The paper is needed even if there's no unnamed item, so a ground about one explains nothing.
-  :one_of(grounds.filter(ground => {
-    ground.item is not :unnamed and logic.decide(ground.formula, known) is not :no
+  :one_of(request.grounds.filter(ground => {
+    ground.item is not :unnamed and budget.decide(request.paper, ground.formula, known) is not :no
   }))
 }
 
@@ -289,12 +330,19 @@ fn confirmed_facts(client: Client) -> Known {
 
 // Returns the carried-over facts that could change the list if they're out of date. They're the
 // ones that we'd have asked about if nothing had been carried over.
-fn facts_to_state(entries: [Entry], client: Client, confirmed: Known) -> Set<Subject> {
-  claim every subject: Subject {
-    result.has(subject)
-      == (client.carried.has(subject) and any entry in entries {
-        entry.status is not :received and matters(entry.request.formula(), confirmed, subject)
-      })
+fn facts_to_state(
+  entries: [Entry],
+  client: Client,
+  confirmed: Known,
+  edit budget: Budget,
+) -> Set<Subject> {
+  claim if succeeds {
+    every subject: Subject {
+      result.has(subject)
+        == (client.carried.has(subject) and any entry in entries {
+          entry.status is not :received and matters(entry.request.formula(), confirmed, subject)
+        })
+    }
   }
 
   var found = Set<Subject>()
@@ -307,7 +355,8 @@ fn facts_to_state(entries: [Entry], client: Client, confirmed: Known) -> Set<Sub
     }
 
     if entry.status is :received { continue }
-    if logic.decide(entry.request.formula(), confirmed) is :depends_on(subjects) {
+    if budget.decide(entry.request.paper, entry.request.formula(), confirmed)
+        is :depends_on(subjects) {
       found.add_all(subjects.intersection(client.carried))
     }
   }

@@ -19,9 +19,9 @@ const book_text = `
     when not married and kids: single
   `
 
-fn pack_for(lines: Str, rules_text: Str = book_text) -> Pack {
+fn pack_for(lines: Str, rules_text: Str = book_text, limit: Steps = diagram.max_steps) -> Pack {
   book = rules.parse(rules_text)
-  plan(book, clients.parse("year: 2026\nclient a: A\n{lines}", book)[0])
+  plan(book, clients.parse("year: 2026\nclient a: A\n{lines}", book)[0], limit)
 }
 
 fn label(name: Str, item: Item) -> Text {
@@ -97,4 +97,19 @@ test "reasons that share a fact stay quick with many properties" {
     `
   pack = pack_for(List.filled_by(300, i => "rental: No. {i}").join("\n"), tangled)
   expect pack.questions.size == 2 * 301 + 3
+}
+
+fn rentals(count: Size) -> Text { List.filled_by(count, i => "rental: No. {i}\n").join("") }
+
+test "each document has its own limit, which all of its papers share" {
+  many = List.filled_by(100, i => "document d{i}: D{i}\nwhen married and kids: why").join("\n")
+  expect pack_for(rentals(2), "{book_text}\n{many}", limit: 50) succeeds
+  expect pack_for(rentals(100) + "received: bills", limit: 50) fails TooTangled {
+    document: "closing",
+  }
+}
+
+test "a document that's been received takes no work" {
+  expect pack_for("rental: none\nreceived: bills", limit: 0) fails TooTangled { document: "births" }
+  expect pack_for("rental: none\nreceived: bills\nreceived: births", limit: 0) succeeds
 }

@@ -11,15 +11,18 @@ numbered() {
 
 joined() { numbered "$@" | tr '\n' ' '; }
 
-# These write the two files, whose last lines come from standard input.
+# This and write_client each write a file, whose last lines come from standard input.
 write_rules() {
   printf 'year: 2026\noffice: O\nlist rental: Which?\n' > rules
   numbered 50 'fact lives_in_sN: Q?\nfact in_sN for each rental: Q?' >> rules
   cat >> rules
 }
 
+# An easy client comes first, and mustn't get a pack or a summary if the run gives up on the second.
 write_client() {
-  printf 'year: 2026\nclient first: A\nrental: none\nclient reyes: B\n' > clients
+  printf 'year: 2026\nclient easy: A\n' > clients
+  numbered 50 'lives_in_sN: yes' >> clients
+  echo 'client reyes: B' >> clients
   numbered "$1" 'rental: N Elm' >> clients
   cat >> clients
 }
@@ -29,11 +32,14 @@ write_states() {
   { echo 'document nonresident: Returns'; numbered "$1" "$state_reason"; } | write_rules
 }
 
+message='packs: rules:104: `nonresident` is too tangled to work out for client `reyes`:'
+message="$message split it into several documents, with fewer facts in each"
+
 # Giving up takes a few seconds. The timeout leaves room for a busy machine.
 expect_giving_up() {
   code=0
   timeout 30 "$PROGRAM" rules clients "$@" > out 2> err || code=$?
-  if [ "$code" != 1 ] || [ -s out ] || ! grep -q '`nonresident`.*`reyes`.*split' err; then
+  if [ "$code" != 1 ] || [ -s out ] || [ "$(cat err)" != "$message" ]; then
     echo "expected to give up, but got exit code $code: $(cat out err)"
     exit 1
   fi
@@ -57,6 +63,9 @@ write_states 50
 cp -R packs earlier
 expect_giving_up --out packs
 diff -r earlier packs
+expect_giving_up --out new_packs
+test ! -e new_packs
+expect_giving_up
 
 { echo 'rental: no others'; numbered 50 'lives_in_sN: no\nin_sN for 1 Elm: yes'; } | write_client 1
 expect_counts '1 +0 +0 +0'
