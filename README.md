@@ -93,19 +93,21 @@ more of that client's facts for this year.
 
 What's costly is one document with many reasons that each pair a different fact about a property
 with a different fact about the client, as in `for each rental when in_ohio and not lives_in_ohio`
-for each state. If those facts are unknown or carried over, each further state doubles the work.
+for each state. If those facts are unknown or carried over, each further state at least doubles the
+work. This is how many states fit in one such document:
 
-| The client's rentals | States that fit in one such document |
-|-|-|
-| 1 | 18 |
-| 2 | 14 |
-| 10 | 11 |
-| 100 | 8 |
-| 3,000 | 5 |
+| The client's rentals | With nothing carried over | With the rentals carried over |
+|-|-|-|
+| 1 | 19 | 18 |
+| 2 | 15 | 12 |
+| 10 | 12 | 9 |
+| 100 | 9 | 7 |
+| 3,000 | 6 | 4 |
 
 All 50 fit if the client's facts are known this year, or if each state has its own document. The
 limit is four million steps, and not a time, so it's the same on every machine, with or without
-`--out`. Reaching it takes a second or two and about 500 MB, on top of what the rest of the run uses.
+`--out`. Reaching it takes a second or two and about 500 MB, on top of what the rest of the run
+uses. That's another 200 MB for 3,000 properties under 50 reasons, and grows in step with both.
 
 ## What's proved, and what's tested
 

@@ -345,6 +345,9 @@ fn facts_to_state(
     }
   }
 
+  // Otherwise a new client would spend half of each document's steps on finding nothing.
+  if client.carried.is_empty() { return Set() }
+
   var found = Set<Subject>()
   for at, entry in entries {
     invariant every subject: Subject {

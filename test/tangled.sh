@@ -56,6 +56,14 @@ write_client 1 < /dev/null
 write_states 16
 expect_counts '0 +1 +0 +49' --out packs
 
+# These are the most that README.md says will fit with one rental.
+write_states 19
+expect_counts '0 +1 +0 +58'
+write_states 18
+echo 'rental: Oak (carried over)' | write_client 0
+expect_counts '0 +1 +0 +55'
+
+write_client 1 < /dev/null
 numbered 50 "document nonresident_N: Return N\n$state_reason" | write_rules
 expect_counts '0 +50 +0 +151'
 
