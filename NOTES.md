@@ -2,23 +2,7 @@
 
 ## Open questions about the spec
 
-- **Is a fact that carries over from last year known, or only likely?** We take it as known, so it
-  isn't asked again. But a stale "no" could hide a document, so the letter and the intake sheet
-  state each carried-over fact that could change the list, for the client to correct. A fact from
-  last year that doesn't carry over is left out of the clients file, and is unknown.
-- **Does naming one employer mean that there are no others?** We say no, since that would treat an
-  unknown as a no. A list stays open, and is asked about, until the preparer closes it.
-- **Is a question worth asking if it could only add a reason?** We say no, since the list of
-  documents wouldn't change. So "all of its reasons" means all that are known to apply.
-- **May a run write beside the output folder?** Today it may edit only that folder, so it checks it
-  and then swaps it for the new one. A file that's saved there in between, about a tenth of a second
-  for 800 clients, is lost, which breaks rule 7. The alternative is to keep the old folder beside
-  the new one until it's been checked again, which needs the right to edit their parent.
-- **Can one paper be for items of two lists,** such as a house that was a home and then a rental? We
-  say no, since a couple's W-2s from one employer look the same and are two papers. If the titles
-  come out the same, the run stops until one is reworded. The alternative is to merge them.
-- **Should this year's answer replace a carried-over one?** It's refused, so staff have to edit the
-  old line. The alternative is a `Record:` line for each fact that they confirm.
+There are none.
 
 ## Rules that must always hold
 
@@ -32,13 +16,22 @@
    each employer or property is there once for each.
 6. (The preparer.) A line of mine that can't be understood stops the run. It's never skipped.
 7. (The preparer.) The output folder holds the packs of one whole run, and a run never removes a
-   file that I put there. (One that's saved during a run is an open question, above.)
+   file that I put there before it began.
 8. (The preparer.) Commenting out a client or a document never hands its lines to another.
 9. (The preparer.) If a run succeeds, every pack is exact. Giving up on a tangled document never
    drops a document or adds a question.
 
 ## Other rules that a user would notice
 
+- A carried-over fact counts as known, so it isn't asked again. The letter and the intake sheet
+  state each one that could change the list, for the client to correct. A fact from last year that
+  doesn't carry over is left out of the clients file, and is unknown.
+- Naming an employer or a property doesn't close its list. The list is asked about until the
+  preparer closes it.
+- A question that could only add a reason isn't asked. So "all of its reasons" means all that are
+  known to apply.
+- Papers for two lists are never merged, since a couple's W-2s from one employer look the same and
+  are two papers. If their titles come out the same, the run stops until one is reworded.
 - A condition is judged by its meaning, and a document's reasons are judged together. If it's for
   `married and kids` and also for `not married and kids`, nobody is asked whether they're married.
 - If a document is needed but no single reason is certain, the letter says that at least one of the
@@ -53,8 +46,9 @@
 - A document that's recorded as received stays received, even if a new reason for it turns up.
 - The clients file's year has to match the rules', so that last year's file can't pass for this
   year's.
-- A client's fact can be answered only once. A blank or an `unknown` isn't an answer, so one can
-  be recorded below it.
+- A client's fact can be answered only once. A new answer below a carried-over one is refused too,
+  so staff edit the old line. A blank or an `unknown` isn't an answer, so one can be recorded below
+  it.
 - Two documents can't have the same title, even once a client's names are filled in.
 - Names of employers and properties match whatever their capitals or invisible characters, so two
   jobs at one employer need two names.
@@ -73,4 +67,6 @@
 - The output folder's parent has to exist. Its `.packs` file lists what the last run wrote. Files
   such as .DS_Store, which a file browser leaves there, are discarded. Any other file or folder that
   the last run didn't write stops the run, even an empty one.
+- A run has no right to write beside its output folder. So it checks the folder and then swaps it
+  for the new one, and a file that's saved there in between is lost. README.md has to warn of that.
 - Two runs can't write to one folder at once: the later one stops, and says that it's busy.

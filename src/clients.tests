@@ -64,6 +64,7 @@ const wrong_lines: List<(Text, Text)> = [
   ("owns_home: maybe", "write yes, no or unknown, and perhaps (carried over)"),
   ("owns_home: yes: no", "write yes, no or unknown, and perhaps (carried over)"),
   ("owns_home: yes\nowns_home: no", "`owns_home` is already answered above"),
+  ("owns_home: yes (carried over)\nowns_home: no", "`owns_home` is already answered above"),
   ("owns_home: yes\nowns_home: unknown", "`owns_home` is already answered above"),
   ("owns_home for Elm: yes", "`owns_home` takes no `for`, as a client has just one"),
   ("sold: yes", "say which rental, as `sold for NAME`"),
