@@ -107,7 +107,8 @@ work. This is how many states fit in one such document:
 All 50 fit if the client's facts are known this year, or if each state has its own document. The
 limit is four million steps, and not a time, so it's the same on every machine, with or without
 `--out`. Reaching it takes a second or two and about 500 MB, on top of what the rest of the run
-uses. That's another 200 MB for 3,000 properties under 50 reasons, and grows in step with both.
+uses. The rest grows with a client's properties times the reasons about them: 3,000 properties under
+50 reasons add about 200 MB.
 
 ## What's proved, and what's tested
 
