@@ -2,7 +2,10 @@
 
 ## Open questions about the spec
 
-There are none.
+- Should an `unless` about the client alone open a closed list? Today it's judged only for each
+  name. So under `carry employer unless changed_jobs: whole list`, a client who changed jobs loses
+  every name, and their closed list becomes `none (carried over)`. A list that was `none` stays so,
+  whatever the condition. The letter states that for the client to correct, and `names` avoids it.
 
 ## Rules that must always hold
 
@@ -20,6 +23,11 @@ There are none.
 8. (The preparer.) Commenting out a client or a document never hands its lines to another.
 9. (The preparer.) If a run succeeds, every pack is exact. Giving up on a tangled document never
    drops a document or adds a question.
+10. (The preparer.) A new year never invents an answer. Apart from my resets, what was unknown stays
+    unknown, and a carried answer is that same client's, unchanged.
+11. (The preparer.) A list never stays closed after losing a name that the client might still have.
+12. (The preparer.) Next year's file reads back as exactly what was carried or reset, with every
+    client and nothing received. A run that fails prints none of it.
 
 ## Other rules that a user would notice
 
@@ -70,3 +78,11 @@ There are none.
 - A run has no right to write beside its output folder. So it checks the folder and then swaps it
   for the new one, and a file that's saved there in between is lost. README.md has to warn of that.
 - Two runs can't write to one folder at once: the later one stops, and says that it's busy.
+- The words of a `carry` or a `reset` line are in lower case, so `Yes` and `no or yes` are mistakes.
+  A fact or a list can still be named `carry`, `reset` or `unless`.
+- An `unless` has one limit for each client, which all of that client's items share. It's only
+  worked out for an answer or a name that would otherwise carry. Only the first that's too tangled
+  is reported.
+- Mistakes in the files are reported ahead of the year 9999 having no next year.
+- If next year's file can't be written out, as on a full disk, the exit code is 3, and whatever part
+  of it was written isn't to be used.
