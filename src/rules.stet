@@ -10,7 +10,8 @@ pub type Rules {
   pub due: Text?,
   pub readonly topics: Map<Text, Topic>,
   pub readonly documents: Map<Text, Document>,
-  pub readonly titles: Map<Text, Text>,  // each document's name, by its title's key
+  pub readonly titles: Map<Text, Text>,         // each document's name, by its title's key
+  pub readonly rollovers: Map<Text, Rollover>,  // by the name of the fact or the list
 }
   claim is_consistent(@topics, @documents)
 
@@ -30,6 +31,12 @@ pub data Document {
 
 // A reason with a list is tried on each of its items, which the condition calls `:unnamed`.
 pub data Reason { list: Text?, condition: Formula, text: Text }
+
+// A `carry` or a `reset` line, which says what becomes of a fact or a list next year. With no
+// `unless`, its condition is one that never holds.
+pub data Rollover { action: Action, unless: Formula = :any_of([]), line: Int }
+
+pub type Action = carry_answers(List<Bool>) | carry_names | carry_whole_list | reset(Bool)
 
 pub spec fn has_kind(topics: Map<Text, Topic>, name: Text, kind: TopicKind) -> Bool {
   topics.get(name) is some(topic) and topic.kind == kind
@@ -68,6 +75,7 @@ type Reader {
   topics: Map<Text, Topic> = Map(),
   documents: Map<Text, Document> = Map(),
   titles: Map<Text, Text> = Map(),
+  rollovers: Map<Text, Rollover> = Map(),
   section: Section = :top,
 }
   claim is_consistent(@topics, @documents)
@@ -101,6 +109,7 @@ pub fn parse(text: Str) -> Rules fails Mistakes {
     topics: reader.topics,
     documents: reader.documents,
     titles: reader.titles,
+    rollovers: reader.rollovers,
   }
 }
 
@@ -129,6 +138,11 @@ fn Reader.read_line(edit self, number: Int, line: Str) {
     ["list", name] => @add_topic(name, :list, text)
     ["fact", name] => @add_topic(name, :client_fact, text)
     ["fact", name, "for", "each", list] => @add_topic(name, :item_fact(list), text)
+    ["carry", name] => @add_carry(number, name, none, text)
+    ["carry", name, "unless", ..] => @add_carry(number, name, words[3..].join(" "), text)
+    ["carry", ..] => fail Problem { message: "write `carry NAME` or `carry NAME unless CONDITION`" }
+    ["reset", name] => @add_reset(number, name, text)
+    ["reset", ..] => fail Problem { message: "write `reset NAME`, which takes no `unless`" }
     ["document", name] => @add_document(number, name, none, text)
     ["document", name, "for", "each", list] => @add_document(number, name, list, text)
     ["always"] => @add_reason(none, none, text)
@@ -156,6 +170,55 @@ fn Reader.add_topic(edit self, name: Str, kind: TopicKind, text: Str) {
 
   question = @wording(text, "a question", list)
   @topics[name] = Topic { kind, question, position: @topics.size }
+}
+
+fn Reader.add_carry(edit self, line: Int, name: Str, condition_text: Text?, text: Str) {
+  kind = @kind_to_roll_over(name)
+  list: Text? = match kind {
+    :client_fact => none
+    :list => name
+    :item_fact(owner) if @rollovers.has(owner) => owner
+    :item_fact(owner) => fail Problem { message: "`{name}` needs a `carry {owner}` line above" }
+  }
+
+  action: Action = match (kind, text) {
+    (:list, "names") => :carry_names
+    (:list, "whole list") => :carry_whole_list
+    (:list, _) => fail Problem { message: "write `names` or `whole list` after the colon" }
+    (_, "yes") => :carry_answers([true])
+    (_, "no") => :carry_answers([false])
+    (_, "yes or no") => :carry_answers([true, false])
+    else => fail Problem { message: "write `yes`, `no` or `yes or no` after the colon" }
+  }
+
+  var rollover = Rollover { action, line }
+  if condition_text is some(written) {
+    rollover.unless = conditions.parse(written, fact => @resolve_in_unless(fact, list))
+  }
+
+  @rollovers[name] = rollover
+}
+
+fn Reader.add_reset(edit self, line: Int, name: Str, text: Str) {
+  if @kind_to_roll_over(name) is not :client_fact {
+    fail Problem { message: "only a fact about the client can be reset" }
+  }
+
+  if text is not "yes" | "no" {
+    fail Problem { message: "write `yes` or `no` after the colon" }
+  }
+
+  @rollovers[name] = Rollover { action: :reset(text == "yes"), line }
+}
+
+fn Reader.kind_to_roll_over(self, name: Str) -> TopicKind {
+  topic = @topics.get(name)
+    else fail Problem { message: "no fact or list `{name}` is declared above" }
+  if @rollovers.get(name) is some(earlier) {
+    fail Problem { message: "`{name}` is already carried or reset on line {earlier.line}" }
+  }
+
+  topic.kind
 }
 
 fn Reader.add_document(edit self, line: Int, name: Str, list: Text?, text: Str) {
@@ -215,6 +278,16 @@ fn Reader.resolve(self, name: Str, list: Text?) -> Subject {
     :item_fact(owner) if list == owner => Subject { topic: name, item: :unnamed }
     :item_fact(owner) => fail Problem { message: "`{name}` needs `for each {owner}`" }
     :list => fail Problem { message: "`{name}` is a list: write `for each {name}`" }
+  }
+}
+
+// An `unless` can't have a `for each`, so the advice that a reason gets would mislead.
+fn Reader.resolve_in_unless(self, name: Str, list: Text?) -> Subject {
+  @resolve(name, list) catch problem {
+    if not @topics.has(name) { fail problem }
+
+    scope = if list is some(owner) { "the client or each {owner}" } else { "the client" }
+    fail Problem { message: "`{name}` can't be used here, as it isn't a fact about {scope}" }
   }
 }
 

@@ -84,6 +84,77 @@ test "each mistake is reported once, with its line" {
   expect mistakes_in(more) == [message]
 }
 
+test "`carry` and `reset` lines are read" {
+  rules = parse_after_declarations(`
+    carry employer: names
+    carry rental unless managed and married: whole list
+    carry managed unless married: yes or no
+    reset married: no
+    `)
+  managed = Formula.fact(Subject { topic: "managed", item: :unnamed })
+  married = Formula.fact(Subject { topic: "married" })
+  expect rules.rollovers.keys() == ["employer", "rental", "managed", "married"]
+  expect rules.rollovers.values() == [
+    Rollover { action: :carry_names, line: 7 },
+    Rollover { action: :carry_whole_list, unless: :all_of([managed, married]), line: 8 },
+    Rollover { action: :carry_answers([true, false]), unless: married, line: 9 },
+    Rollover { action: :reset(false), line: 10 },
+  ]
+}
+
+test "a `carry` or a `reset` can stand wherever a `fact` can" {
+  line = each("carry married: yes", "reset married: yes")
+  place =
+    each("document a: A\nLINE\nalways: why", "document a: A\nalways: why\n# document b: B\nLINE")
+  rules = parse_after_declarations(place.replace("LINE", line))
+  expect rules.rollovers.has("married") and rules.documents["a"].reasons.size == 1
+}
+
+test "a fact can be named `carry`, `reset` or `unless`" {
+  name = each("carry", "reset", "unless")
+  rules = parse_after_declarations("fact {name}: Q?\ncarry {name} unless {name}: no")
+  expect rules.rollovers[name].unless == :fact(Subject { topic: name })
+}
+
+const wrong_rollovers: List<(Text, Text)> = [
+  ("carry: yes", "7: write `carry NAME` or `carry NAME unless CONDITION`"),
+  ("carry managed for each rental: yes", "7: write `carry NAME` or `carry NAME unless CONDITION`"),
+  ("carry blind: yes\nfact blind: Q?", "7: no fact or list `blind` is declared above"),
+  ("carry married:", "7: write `yes`, `no` or `yes or no` after the colon"),
+  ("carry married: Yes", "7: write `yes`, `no` or `yes or no` after the colon"),
+  ("carry married: no or yes", "7: write `yes`, `no` or `yes or no` after the colon"),
+  ("carry married: names", "7: write `yes`, `no` or `yes or no` after the colon"),
+  ("carry rental: yes", "7: write `names` or `whole list` after the colon"),
+  ("carry managed: yes\ncarry rental: names", "7: `managed` needs a `carry rental` line above"),
+  ("carry married unless: yes", "7: expected a fact's name at the end of the condition"),
+  ("carry married unless blind: yes\nfact blind: Q?", "7: no fact `blind` is declared above"),
+  (
+    "carry married unless managed: yes",
+    "7: `managed` can't be used here, as it isn't a fact about the client",
+  ),
+  (
+    "carry employer unless managed: names",
+    "7: `managed` can't be used here, as it isn't a fact about the client or each employer",
+  ),
+  (
+    "carry rental unless rental: names",
+    "7: `rental` can't be used here, as it isn't a fact about the client or each rental",
+  ),
+  ("carry married: yes\ncarry married: no", "8: `married` is already carried or reset on line 7"),
+  ("carry married: no\nreset married: no", "8: `married` is already carried or reset on line 7"),
+  ("reset married: no\ncarry married: no", "8: `married` is already carried or reset on line 7"),
+  ("reset blind: no", "7: no fact or list `blind` is declared above"),
+  ("reset married: yes or no", "7: write `yes` or `no` after the colon"),
+  ("reset married unless married: no", "7: write `reset NAME`, which takes no `unless`"),
+  ("reset rental: no", "7: only a fact about the client can be reset"),
+  ("carry rental: names\nreset managed: no", "8: only a fact about the client can be reset"),
+]
+
+test "any other form of `carry` or `reset` is a mistake on its line" {
+  (more, message) = each(wrong_rollovers)
+  expect mistakes_in(more) == [message]
+}
+
 test "the year and the office are required" {
   expect parse("office: A") fails Mistakes { all } and all == source.missing("year").all
   expect parse("year: 2026") fails Mistakes { all } and all == source.missing("office").all
