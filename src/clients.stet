@@ -33,6 +33,15 @@ pub fn Client.named_items(self, list: Str) -> List<Item> {
   if @items.get(list) is some(items) { items.values() } else { [] }
 }
 
+// How the clients file refers to a fact or a paper.
+pub fn reference(name: Str, item: Item) -> Text {
+  match item {
+    :client => name
+    :named(_, item_name) => "{name} for {item_name}"
+    :unnamed => "{name} for NAME"
+  }
+}
+
 // An id names the client's folder, so it has no capitals, which some disks ignore.
 const id_letters = ascii_set("abcdefghijklmnopqrstuvwxyz0123456789_-")
 const max_id_size = 255  // Disks allow no longer name.

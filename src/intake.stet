@@ -66,7 +66,7 @@ fn handling(entry: Entry, book: Rules, client: Client) -> List<Detail> {
     Detail.prose("Note: {wording.fill(note, document.list, paper.item, client)}")
   })
 
-  notes + [record("received: {reference(paper.document, paper.item)}")]
+  notes + [record("received: {clients.reference(paper.document, paper.item)}")]
 }
 
 fn record(line: Str) -> Detail { :to_copy("Record: {line}") }
@@ -78,16 +78,9 @@ fn depends_on(subjects: Set<Subject>, questions: Map<Subject, Question>) -> Text
 
 fn answer_line(subject: Subject, book: Rules) -> Text {
   topic = subject.topic
-  if book.topics[topic].kind is not :list { return "{reference(topic, subject.item)}: yes (or no)" }
+  if book.topics[topic].kind is not :list {
+    return "{clients.reference(topic, subject.item)}: yes (or no)"
+  }
 
   "{topic}: NAME for each one, and then {topic}: no others"
-}
-
-// How the clients file refers to a fact or a paper.
-fn reference(name: Str, item: Item) -> Text {
-  match item {
-    :client => name
-    :named(_, item_name) => "{name} for {item_name}"
-    :unnamed => "{name} for NAME"
-  }
 }

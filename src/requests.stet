@@ -173,7 +173,7 @@ fn apply(reason: Reason, item: Item) -> Ground {
   Ground { reason, item, formula: :all_of([has_item, condition]) }
 }
 
-fn about(condition: Formula, item: Item) -> Formula {
+pub fn about(condition: Formula, item: Item) -> Formula {
   claim every known: Known {
     every world: World {
       holds(result, known, world) == is_met(condition, item, known, world)
