@@ -4,6 +4,7 @@ client okafor: Ada Okafor
   new_client: no
   owns_home: yes (carried over)
   home_mortgage: yes (carried over)
+  sold_home: no
   has_children: no (carried over)
   self_employed: no
   marketplace_insurance: no

@@ -22,6 +22,18 @@ fact paid_childcare: Did you pay for childcare so that you could work?
 fact paid_tuition: Did anyone in your household pay college tuition in {year}?
 fact marketplace_insurance: Did you buy health insurance through the Marketplace?
 
+# No document depends on this, so it's never asked. Record it as you prepare the return.
+fact sold_home: Did you sell your home in {year}?
+
+# What --next-year keeps. Everything else starts the new year unknown.
+carry employer: names
+carry rental unless sold: whole list
+carry mortgaged: yes or no
+carry owns_home unless sold_home: yes or no
+carry home_mortgage unless sold_home: yes
+carry has_children: yes
+reset new_client: no
+
 document photo_id: Photo ID
   always: we have to confirm who you are
   staff: Copy it and hand it back. It must not have expired.

@@ -1,4 +1,5 @@
 // packs RULES CLIENTS [--out FOLDER] [--html]
+// packs RULES CLIENTS --next-year
 import cli
 import error
 import io
@@ -7,13 +8,14 @@ import unicode
 import ./clients { Client }
 import ./intake
 import ./letter
+import ./next_year
 import ./output { Sheet }
 import ./packs { Pack }
 import ./pages { Page }
 import ./printing
 import ./questionnaire
 import ./rules { Rules }
-import ./source { Mistakes }
+import ./source { Mistakes, Year }
 
 // Writes each tax client's request letter, questionnaire and intake sheet.
 data Options {
@@ -21,7 +23,8 @@ data Options {
   clients: cli.File,  // what's known about each client
   out: cli.File?,  // write the packs here; without it, only check the files and print the summary
   html: Bool,  // write pages to print from a browser, in place of plain text
-}
+  next_year: Bool,  // print next year's clients file, in place of the summary
+} where not next_year or (out is none and not html), "--next-year can't go with --out or --html"
 
 Options is cli.Cli {
   rules as "RULES", clients as "CLIENTS", out as "-o --out FOLDER"
@@ -76,6 +79,27 @@ fn save(folder: cli.File, sheets: [Sheet]) {
   }
 }
 
+fn print_next_year(rules_file: cli.File, book: Rules, everyone: [Client]) {
+  year = Year.of(book.year + 1)
+    else fail Failure.mistakes(["{rules_file}: the year {book.year} has no next year"])
+
+  var text = "year: {year}\n"
+  for client in everyone {
+    lines = next_year.plan(book, client) catch tangled {
+      fail Failure.mistakes([
+        "{rules_file}:{tangled.line}: this `unless` is too tangled to work out for client "
+          + "`{client.id}`: use fewer facts in it, or record more of that client's",
+      ])
+    }
+
+    text.add(next_year.section(client, lines))
+  }
+
+  io.write_stdout(text) catch e {
+    fail Failure.write_failed("couldn't print next year's file: {e}")
+  }
+}
+
 fn run(options: Options) {
   // Nothing is written but by one save, and only once both files have been read without a mistake.
   claim never uses files except [io.read_text, output.save]
@@ -89,6 +113,8 @@ fn run(options: Options) {
 
   book = load(options.rules, text => rules.parse(text))
   everyone = load(options.clients, text => clients.parse(text, book))
+  if options.next_year { return print_next_year(options.rules, book, everyone) }
+
   var rows: List<List<Text>> = [["Client", "To bring", "Undecided", "Received", "Questions"]]
   var sheets = List<Sheet>()
   for client in everyone {
