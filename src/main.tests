@@ -4,6 +4,7 @@ import server/scenarios {
 }
 import ./cases { Case }
 import ./model
+import ./next_year_model { YearEnd }
 import ./samples
 import ./sheet_model
 
@@ -267,4 +268,12 @@ test "`carry` and `reset` lines change no sheet" {
   sheets = books.map(book => clients.parse(samples.clients_text, book)
     .flat_map(client => { sheets_for(packs.plan(book, client), book, client, false) }))
   expect sheets[0] == sheets[1]
+}
+
+test "next year's file is just what the model says" (year_end: YearEnd) with scenarios {
+  with_tool(() => {
+    write_file("rules", year_end.rules_text())
+    write_file("clients", year_end.clients_text())
+    expect run_command(start_next_year) == CommandResult { stdout: year_end.expected_file() }
+  })
 }

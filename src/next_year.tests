@@ -1,3 +1,4 @@
+import ./next_year_model { YearEnd }
 import ./packs
 
 const declarations = `
@@ -215,4 +216,79 @@ test "each client has a limit for each `unless`, which all of their items share"
 
 test "an `unless` takes no work for an answer that wouldn't carry anyway" {
   expect rolled_over(landlord("a", 1, each("no", "unknown")), one_step_each, limit: 0) succeeds
+}
+
+// A known fact, apart from its item's number, which changes when an earlier name goes.
+data Stated { subject: Subject, value: Bool, is_carried: Bool }
+
+fn stated(topic: Text, item: Item, value: Bool, is_carried: Bool) -> Stated {
+  unnumbered: Item = if item is :named(_, name) { :named(0, name) } else { item }
+  Stated { subject: Subject { topic, item: unnumbered }, value, is_carried }
+}
+
+fn expect_to_read_back(rules_text: Str, everyone: [Client]) {
+  book = rules.parse(rules_text)
+  text = "year: 2027\n" + everyone.map(client => section(client, plan(book, client))).join("")
+  found = clients.parse(text, rules.parse(rules_text.replace("year: 2026", "year: 2027")))
+  expect found.map(one => (one.id, one.name)) == everyone.map(one => (one.id, one.name))
+  for at, client in found {
+    meant = plan(book, everyone[at]).filter_map(line => match line {
+      :answer(subject, value) => stated(subject.topic, subject.item, value, true)
+      :reset(subject, value) => stated(subject.topic, subject.item, value, false)
+      :name(list, item) => stated(list, item, true, true)
+      :check(_, _) => none
+      :closed(list, _) => stated(list, :unnamed, false, true)
+    })
+
+    expect client.received.is_empty()
+    expect meant == client.known.map((subject, value) => {
+      stated(subject.topic, subject.item, value, client.carried.has(subject))
+    })
+  }
+}
+
+test "the file reads back as just what was carried or reset" (year_end: YearEnd) {
+  rules_text = year_end.rules_text()
+  expect_to_read_back(rules_text, clients.parse(year_end.clients_text(), rules.parse(rules_text)))
+}
+
+const name_pieces: List<Text> = [
+  "",
+  "É",
+  ":",
+  " for ",
+  "#",
+  "client a",
+  "no",
+  "(",
+  "\u{feff}",
+  " (carried over)",
+]
+
+test "any name that's accepted reads back, whether it's carried or flagged" {
+  rules_text = "year: 2026\noffice: O\nlist for: Q?\nfact sold for each for: Q?\n"
+    + "carry for unless sold: whole list\ncarry sold: no"
+  book = rules.parse(rules_text)
+  start = each(name_pieces) + each(name_pieces)
+  for end in name_pieces {
+    name = start + end
+    everyone = clients.parse(
+      """
+        year: 2026
+        client carried: {name}
+          for: {name}
+          sold for {name.trim_suffix(" (carried over)")}: no
+          for: no others
+        client flagged: {name}
+          for: {name}
+          for: Oak
+          sold for Oak: no
+        """,
+      book,
+    ) catch _ {
+      continue
+    }
+
+    expect_to_read_back(rules_text, everyone)
+  }
 }
