@@ -40,3 +40,16 @@ test "$(ls packs | wc -l)" -eq 1001
 # Every fact is asked, with two questions for each property and three about any others.
 grep -Eq '^landlord +0 +3202 +0 +6203$' summary
 grep -q '^6203\. ' packs/landlord/questionnaire.txt
+
+# Every answer and name carries, and carries again a year later.
+awk 'BEGIN {
+  print "carry rental unless sold and not sold: whole list\ncarry managed: yes"
+  for (i = 0; i < 200; i++) print "carry f" i ": yes or no"
+}' >> rules
+"$PROGRAM" rules clients --next-year > next
+sed '1d; s/ (carried over)$//' clients > before
+sed '1d; /^$/d; s/^  \(.*\) (carried over)$/\1/' next | cmp before -
+
+sed 's/^year: 2026/year: 2027/' rules > next_rules
+"$PROGRAM" next_rules next --next-year > after_next
+sed 's/^year: 2027/year: 2028/' next | cmp after_next -

@@ -43,6 +43,17 @@ printf 'year: 2026\nclient %s: Ada\n' "$id" > longest
 expect_exit 0 "$PROGRAM" "$examples/rules.txt" longest --out packs_of_longest
 test -f "packs_of_longest/$id/letter.txt"
 
+expect_exit 0 write_packs --next-year
+expect_text out 'year: 2027'
+expect_exit 2 write_packs --next-year --out unwanted
+test ! -e unwanted
+
+# A file that was cut short mustn't pass for a whole one.
+if [ -w /dev/full ]; then
+  print_to_full_disk() { write_packs --next-year > /dev/full; }
+  expect_exit 3 print_to_full_disk
+fi
+
 expect_exit 2 "$PROGRAM" missing missing
 expect_text err 'no such file or folder'
 

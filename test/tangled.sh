@@ -104,3 +104,18 @@ expect_giving_up
 } | write_rules
 write_client 0 < /dev/null
 expect_giving_up
+
+# Starting next year works out no packs, so that document doesn't stop it.
+"$PROGRAM" rules clients --next-year > out
+grep -qx 'client reyes: B' out
+
+# An `unless` has the same limit, which a client's properties share too.
+echo "carry rental unless $tangle: names" | write_rules
+write_client 1 < /dev/null
+"$PROGRAM" rules clients --next-year > out
+grep -qx '  # Check rental: 1 Elm' out
+
+message='packs: rules:104: this `unless` is too tangled to work out for client `reyes`:'
+message="$message use fewer facts in it, or record more of that client's"
+write_client 3000 < /dev/null
+expect_giving_up --next-year
