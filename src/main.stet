@@ -111,6 +111,15 @@ fn run(options: Options) {
   claim before io.write_stdout(_) { packs.plan never failed _ }
   claim if succeeds { packs.plan never failed _ }
 
+  // Starting next year works out no pack and saves nothing. Its file is printed in one piece, and
+  // only if both files were accepted and no `unless` was given up on.
+  claim if options.next_year { packs.plan never called and output.save never called }
+  claim io.write_stdout.calls.size <= 1
+  claim before io.write_stdout(_) { rules.parse returned _ and clients.parse returned _ }
+  claim before io.write_stdout(_) { next_year.plan never failed _ }
+  claim before next_year.plan(_, _, _) { io.write_stdout never called }
+  claim if succeeds { next_year.plan never failed _ }
+
   book = load(options.rules, text => rules.parse(text))
   everyone = load(options.clients, text => clients.parse(text, book))
   if options.next_year { return print_next_year(options.rules, book, everyone) }

@@ -14,6 +14,7 @@ pub type Rules {
   pub readonly rollovers: Map<Text, Rollover>,  // by the name of the fact or the list
 }
   claim is_consistent(@topics, @documents)
+  claim resets_only_client_facts(@topics, @rollovers)
 
 // A yes-or-no fact, or a list such as a client's employers.
 pub data Topic { kind: TopicKind, question: Text, position: Size }
@@ -67,6 +68,15 @@ pub spec fn is_consistent(topics: Map<Text, Topic>, documents: Map<Text, Documen
   }
 }
 
+pub spec fn resets_only_client_facts(
+  topics: Map<Text, Topic>,
+  rollovers: Map<Text, Rollover>,
+) -> Bool {
+  every name, rollover in rollovers {
+    if rollover.action is :reset(_) { has_kind(topics, name, :client_fact) }
+  }
+}
+
 const reserved_names: List<Text> = ["client", "received", "year", "last_year"]
 
 type Reader {
@@ -79,6 +89,7 @@ type Reader {
   section: Section = :top,
 }
   claim is_consistent(@topics, @documents)
+  claim resets_only_client_facts(@topics, @rollovers)
 
 // The lines under a `document` line that had a mistake are skipped, as they'd only repeat it.
 type Section = top | document(Text) | skipped | commented_out(line: Int)
