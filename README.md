@@ -16,11 +16,12 @@ This prints a summary, and writes a folder for each client:
 | intake.txt | For staff: what to collect, ask and confirm, and the line that records each answer |
 
 Add `--html` for pages to print from a browser. Leave out `--out` to just check your files and see
-the summary. As answers and documents come in, add them to the clients file and run it again.
+the summary. As answers and documents come in, add them to the clients file and run it again. Each
+January, `--next-year` [starts the new year's clients file](#starting-next-year).
 
 Each run replaces the whole output folder, with packs that only you can read. If you've added or
 edited anything in it, the run stops and changes nothing. But don't save a file there during a run,
-as it can be lost. The exit code is 1 for mistakes in your files or a document that's too tangled, 2
+as it can be lost. The exit code is 1 for mistakes in your files or a rule that's too tangled, 2
 for a wrong option or an unreadable file, and 3 if the output couldn't be written.
 
 ## The rules file
@@ -73,11 +74,54 @@ for a wrong option or an unreadable file, and 3 if the output couldn't be writte
   known, and the letter states it if a change could alter the list. If it has changed, edit its line.
 - A line belongs to the nearest `client` line above it, however it's indented.
 
+## Starting next year
+
+Say in your rules what carries over, below the facts and lists that these lines name:
+
+    carry owns_home unless sold_home: yes or no
+    carry has_children: yes
+    carry employer: names
+    carry rental unless sold: whole list
+    carry mortgaged: yes or no
+    reset new_client: no
+
+- A fact's `carry` says which answers carry: `yes`, `no` or `yes or no`.
+- A list's says `names`, which leaves it open, or `whole list`, which also keeps a closed list
+  closed. A fact about an item carries only with that item's name, and needs its list's `carry` line
+  above its own.
+- `reset` gives every client that answer to a fact about the client. It isn't marked as carried
+  over, so no letter asks them to check it.
+- `unless` takes a condition on the finishing year's facts, about the client or the same item. An
+  answer or a name carries only if that's certainly false. If it's certainly true, a name just goes,
+  and a list that stays closed says `none` if no name is left. If it's undecided, you get
+  `# Check rental: 4 Oak Lane` in the name's place, and the list is left open.
+- A fact or a list has at most one of these lines. They change no pack and add no question, so a
+  fact that only an `unless` uses is never asked. Record it yourself.
+
+What was already carried over can carry again. Everything else is left out, including unknowns,
+`received:` lines and comments, and so any client who's commented out.
+
+In January:
+
+1. Leave the finishing year in both files, and print the new clients file under a new name:
+
+       tmp/main rules.txt clients-2026.txt --next-year > clients-2027.txt
+
+   **Never redirect the output onto a file that's being read.** Your shell would empty that file
+   before the run began, and all that it held would be lost.
+2. If the run reports a mistake, it prints none of the file. Mend that, and run it again.
+3. Search the new file for `# Check`. If the client still has that employer or property, put its
+   line back. Add your new clients.
+4. Change `year:` in the rules, along with `due:` and anything else that's new.
+5. Write the packs as usual, from the new file.
+
+`--next-year` can't go with `--out` or `--html` (exit 2), and 9999 has no next year (exit 1).
+
 ## Commenting out a client or a document
 
 Put `#` before every one of its lines. A comment that looks like a heading ends the client or the
 document above it, so a line that you miss is reported as a mistake, and never joins another.
-Settings, `fact` lines and `list` lines can still follow it.
+Settings, and `fact`, `list`, `carry` and `reset` lines, can still follow it.
 
 A comment looks like a heading if, after its `#` signs and spaces, it begins with `client WORD:` in
 the clients file, or with `document WORD:` or `document WORD for each WORD:` in the rules. A note
@@ -110,6 +154,9 @@ limit is four million steps, and not a time, so it's the same on every machine, 
 uses. The rest grows with a client's properties times the reasons about them: 3,000 properties under
 50 reasons add about 200 MB.
 
+`--next-year` works out no packs, so no document stops it. But each `unless` has the same limit for
+one client, and past it the run names that line and the client.
+
 ## What's proved, and what's tested
 
 The proofs start from the rules and a client's facts as they were read, and end at the client's pack:
@@ -136,6 +183,17 @@ gets a pack, it's proved that:
 It's also proved that a run saves at most once, and only after both files have been accepted. If it
 gives up on a document, it saves nothing, prints no summary and fails.
 
+For `--next-year`, the proofs end at which lines a client gets, before they're put into words. For
+any rules, and any client whom the run doesn't give up on, it's proved that:
+
+- The client gets every answer, name, `# Check` and closed list that the rules call for, and no
+  other.
+- Apart from resets, each answer, name and closed list was known of that same client, unchanged.
+- A list that stays closed keeps every name whose `unless` isn't certainly true.
+
+It's also proved that such a run works out no pack and saves nothing. It prints only after both
+files have been accepted, and if it gives up on an `unless`, it prints none of the file and fails.
+
 These are only tested:
 
 - **Reading the two files,** including that a line that makes no sense, or whose heading is
@@ -145,7 +203,8 @@ These are only tested:
   that no two of a client's papers share a title.
 - **When a run gives up.** The proofs would allow giving up on any document, and bound only the
   steps that are kept in memory for one decision. It's tested that the generated clients and the
-  large cases get their packs, and that a document's papers and reasons share one limit.
+  large cases get their packs, and that a document's papers and reasons share one limit. The same
+  goes for an `unless` and a client's items.
 - **Several unnamed employers or properties.** In the proofs, one stands for all that haven't been
   named in its list. The tests try two.
 - **The sheets.** On generated rules and clients, with up to two lists and two named items in a
@@ -153,6 +212,9 @@ These are only tested:
   that tries every possibility. No test looks at how a browser draws the HTML.
 - **The `Record:` lines.** Tests fill them in, add them to the clients file, and check that they're
   accepted, settle what they name and lead to the client's true list.
+- **The text of next year's file:** its year, its order and wording, that it has every client, and
+  that it reads back as just what was carried or reset, with nothing received. On generated rules
+  and clients, it's compared with a model and read back. Awkward names are read back too.
 - **Saving,** through crashes, power cuts, a second run and files of your own that were in the
   folder before the run.
 
