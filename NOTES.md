@@ -2,10 +2,9 @@
 
 ## Open questions about the spec
 
-- Should an `unless` about the client alone open a closed list? Today it's judged only for each
-  name. So under `carry employer unless changed_jobs: whole list`, a client who changed jobs loses
-  every name, and their closed list becomes `none (carried over)`. A list that was `none` stays so,
-  whatever the condition. The letter states that for the client to correct, and `names` avoids it.
+- Should `--only` update one pack inside the folder that has everyone's? That would mix two runs'
+  packs, against rule 7, and replacing the folder would break rule 14. So today that run stops and
+  changes nothing (exit 3), and the desk uses a folder of its own. A yes means relaxing rule 7.
 
 ## Rules that must always hold
 
@@ -28,6 +27,8 @@
 11. (The preparer.) A list never stays closed after losing a name that the client might still have.
 12. (The preparer.) Next year's file reads back as exactly what was carried or reset, with every
     client and nothing received. A run that fails prints none of it.
+13. My sheets and counts are the same with `--only` as without it.
+14. (The preparer.) Redoing one client's pack never costs me the packs that I wrote for everyone.
 
 ## Other rules that a user would notice
 
@@ -80,9 +81,18 @@
 - Two runs can't write to one folder at once: the later one stops, and says that it's busy.
 - The words of a `carry` or a `reset` line are in lower case, so `Yes` and `no or yes` are mistakes.
   A fact or a list can still be named `carry`, `reset` or `unless`.
+- A list's `unless` is judged for each name, even if it's about the client alone. So a list that
+  loses names for certain can stay closed, and one that was `none` stays so whatever the condition.
 - An `unless` has one limit for each client, which all of that client's items share. It's only
   worked out for an answer or a name that would otherwise carry. Only the first that's too tangled
   is reported.
 - Mistakes in the files are reported ahead of the year 9999 having no next year.
 - If next year's file can't be written out, as on a full disk, the exit code is 3, and whatever part
   of it was written isn't to be used.
+- `--only` replaces the whole output folder, like any run, so the desk's has just the latest pack.
+  It stops if a run without `--only` wrote any other client's pack there, even a client who has
+  since left the file. A folder from before there was an `--only` counts as everyone's.
+- If a run for everyone wrote just one client's pack, `--only` can redo that client there, and the
+  folder still counts as everyone's.
+- `--only` can't go with `--next-year` (exit 2), since that file has every client (rule 12).
+- An empty id is a wrong option. One that looks like an option has to be joined, as in `--only=-a`.
