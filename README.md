@@ -95,6 +95,10 @@ Say in your rules what carries over, below the facts and lists that these lines 
   answer or a name carries only if that's certainly false. If it's certainly true, a name just goes,
   and a list that stays closed says `none` if no name is left. If it's undecided, you get
   `# Check rental: 4 Oak Lane` in the name's place, and the list is left open.
+- Use `names` where the condition suggests new names, as in
+  `carry employer unless changed_jobs: names`. An `unless` is judged for each name, so with
+  `whole list`, a client who changed jobs could get `employer: none (carried over)`, and wouldn't be
+  asked who they work for now.
 - A fact or a list has at most one of these lines. They change no pack and add no question, so a
   fact that only an `unless` uses is never asked. Record it yourself.
 
