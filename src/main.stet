@@ -73,6 +73,8 @@ fn save(folder: cli.File, sheets: [Sheet]) {
     fail Failure.write_failed(match e {
       output.ForeignFile(file) => "{folder} is unchanged, as {file.name} in it was added or edited "
         + "by someone else: move that, or choose another folder"
+      output.HoldsEveryone(_) => "{folder} is unchanged, as it has the packs that were written for "
+        + "everyone: choose another folder for --only"
       io.Error(problem) => "couldn't save {folder}: {problem}"
       error.Error(problem) => "couldn't save {folder}: {problem}"
     })
@@ -104,10 +106,10 @@ fn run(options: Options) {
   // Nothing is written but by one save, and only once both files have been read without a mistake.
   claim never uses files except [io.read_text, output.save]
   claim output.save.calls.size <= 1
-  claim before output.save(_, _) { rules.parse returned _ and clients.parse returned _ }
+  claim before output.save(_, _, _) { rules.parse returned _ and clients.parse returned _ }
 
   // A run that gives up on any client's pack saves nothing, prints no summary and fails.
-  claim before output.save(_, _) { packs.plan never failed _ }
+  claim before output.save(_, _, _) { packs.plan never failed _ }
   claim before io.write_stdout(_) { packs.plan never failed _ }
   claim if succeeds { packs.plan never failed _ }
 

@@ -13,13 +13,26 @@ pub data Sheet { name: Text, text: Text }
 // The folder has something in it that replacing it would lose.
 pub data ForeignFile { name: Text }
 
+// Saving one client's pack would lose others that were written for everyone.
+pub data HoldsEveryone {}
+
 // Lists each file that a run wrote, with its hash, so that the next run can tell what's its own.
 const manifest_name = ".packs"
+
+// The first line of a manifest that isn't for everyone.
+const one_client_mark = "# One client's pack"
+
+type Manifest {
+  is_for_everyone: Bool = true,
+  hashes: Map<Text, Text> = Map(),  // by the file's name
+}
 
 // File browsers leave these in any folder that they show.
 const clutter: List<Text> = [".DS_Store", "Thumbs.db", "desktop.ini"]
 
-pub fn save(folder: Path, sheets: [Sheet]) fails ForeignFile | io.Error | error.Error {
+// `only` is the id of the client that the run was limited to.
+pub fn save(folder: Path, sheets: [Sheet], only: Text? = none)
+    fails ForeignFile | HoldsEveryone | io.Error | error.Error {
   options = system.TreeOptions {
     max_total_bytes: Size.largest(),
     max_entries: Size.largest(),
@@ -27,7 +40,10 @@ pub fn save(folder: Path, sheets: [Sheet]) fails ForeignFile | io.Error | error.
   }
 
   file_trees.save_tree_with(folder, options, tree => {
-    var manifest = ""
+    // Other runs are locked out by now, so none can write everyone's packs after this look.
+    is_for_everyone = if only is some(id) { read_manifest(folder).check_redo(id) } else { true }
+
+    var manifest = if is_for_everyone { "" } else { "{one_client_mark}\n" }
     for sheet in sheets {
       tree.add_file(sheet.name, add => add(sheet.text))
       manifest.add("{hash(sheet.text)}  {sheet.name}\n")
@@ -43,25 +59,43 @@ pub fn save(folder: Path, sheets: [Sheet]) fails ForeignFile | io.Error | error.
 
 fn hash(contents: [u8]) -> Text { codec.hex(sha256.sha256(contents)) }
 
-// Returns the hash of each file that the last run wrote, by its name.
-fn read_manifest(folder: io.Folder) -> Map<Text, Text> {
-  manifest = folder.read_text(manifest_name) catch io.Error { reason: :missing, .. } { "" }
-  var written = Map<Text, Text>()
-  for line in manifest.lines() {
+fn client_of(file_name: Str) -> Text { file_name.cut('/').0 }
+
+// Returns what the last run wrote.
+fn read_manifest(path: Path) -> Manifest {
+  var manifest = Manifest {}
+  if not io.exists(path) { return manifest }
+
+  folder = io.Folder.open_to_read(path)
+  text = folder.read_text(manifest_name) catch io.Error { reason: :missing, .. } { "" }
+  for index, line in text.lines() {
+    if index == 0 and line == one_client_mark {
+      manifest.is_for_everyone = false
+      continue
+    }
+
     [digits, name] = line.words().list() else fail ForeignFile { name: manifest_name }
     if codec.from_hex(digits)?.size != 32 { fail ForeignFile { name: manifest_name } }
-    written[name] = digits
+    manifest.hashes[name] = digits
   }
 
-  written
+  manifest
+}
+
+// Fails unless this client's pack may take the folder's place. Returns whether the folder will
+// still be for everyone, as it is when they were the only client.
+fn Manifest.check_redo(self, id: Str) -> Bool {
+  if not @is_for_everyone or @hashes.is_empty() { return false }
+  if @hashes.any((name, _) => client_of(name) != id) { fail HoldsEveryone {} }
+  true
 }
 
 fn check_replaceable(path: Path) {
   if not io.exists(path) { return }
 
   folder = io.Folder.open_to_read(path)
-  written = read_manifest(folder)
-  packs = Set.of(written.map((name, _) => Text(name.cut('/').0)))
+  written = read_manifest(path).hashes
+  packs = Set.of(written.map((name, _) => client_of(name)))
 
   for entry in folder.walk(enter: below => packs.has(below)) {
     name = entry.name

@@ -72,3 +72,47 @@ test "a file that no run wrote is refused without being read" {
   io.Folder.open_to_edit("packs").save(name, "mine", mode: 0o200)
   expect save("packs", sheets_for(["lee"])) fails ForeignFile { name: found } and found == name
 }
+
+fn redo(id: Text) { save("packs", sheets_for([id]), id) }
+
+test "one client's pack replaces another's, in a folder that began with no packs" {
+  if each(false, true) { io.make_folders("packs") }
+  if each(false, true) { save("packs", []) }
+
+  for id in ["lee", "kim", "kim", "lee"] {
+    redo(id)
+    expect contents().map(entry => entry.0) == [".packs", id, "{id}/letter.txt"]
+  }
+}
+
+test "one client's pack never replaces the packs for everyone" {
+  if each(false, true) { redo("lee") }
+  save("packs", sheets_for(["lee", "lee-2"]))
+  before = contents()
+  expect redo(each("lee", "lee-2", "kim")) fails HoldsEveryone {}
+  expect contents() == before
+}
+
+test "the pack of a practice's only client can be redone, and is still kept from others" {
+  save("packs", [Sheet { name: "lee/questionnaire.txt", text: "Married?" }])
+  redo("lee")
+  expect redo("kim") fails HoldsEveryone {}
+  expect contents().map(entry => entry.0) == [".packs", "lee", "lee/letter.txt"]
+}
+
+test "a folder from before there was an --only has the packs for everyone" {
+  io.make_folders("packs/lee")
+  io.save("packs/lee/letter.txt", "Dear lee")
+  io.save("packs/.packs", hash("Dear lee") + "  lee/letter.txt\n")
+  expect redo("kim") fails HoldsEveryone {}
+  save("packs", sheets_for(["kim"]))
+}
+
+test "one client's pack never replaces a file that someone added or edited" {
+  name = each("notes.txt", "lee/letter.txt", "lee/scan.pdf", ".packs")
+  redo("lee")
+  io.append_lines(system.any_path("packs/" + name), "mine\n")
+  before = contents()
+  expect redo(each("lee", "kim")) fails ForeignFile { name: found } and found == name
+  expect contents() == before
+}
