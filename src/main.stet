@@ -1,4 +1,4 @@
-// packs RULES CLIENTS [--out FOLDER] [--html]
+// packs RULES CLIENTS [--only ID] [--out FOLDER] [--html]
 // packs RULES CLIENTS --next-year
 import cli
 import error
@@ -21,17 +21,22 @@ import ./source { Mistakes, Year }
 data Options {
   rules: cli.File,  // the facts, lists and documents
   clients: cli.File,  // what's known about each client
+  only: WantedId?,  // limit the run to the client with this id
   out: cli.File?,  // write the packs here; without it, only check the files and print the summary
   html: Bool,  // write pages to print from a browser, in place of plain text
   next_year: Bool,  // print next year's clients file, in place of the summary
-} where not next_year or (out is none and not html), "--next-year can't go with --out or --html"
+}
+  where not next_year or (out is none and not html), "--next-year can't go with --out or --html",
+    not next_year or only is none, "--next-year can't go with --only"
+
+type WantedId = Text where not it.is_empty(), "needs a client's id"
 
 Options is cli.Cli {
-  rules as "RULES", clients as "CLIENTS", out as "-o --out FOLDER"
+  rules as "RULES", clients as "CLIENTS", only as "--only ID", out as "-o --out FOLDER"
 }
 
 // The ways that a run can fail. Each one holds what to tell the user.
-type Failure = mistakes(List<Text>) | read_failed(Text) | write_failed(Text)
+type Failure = mistakes(List<Text>) | read_failed(Text) | no_such_client(Text) | write_failed(Text)
 
 fn load<T: Owned>(file: cli.File, parse: fn(Str) -> T fails Mistakes) -> T {
   text = io.read_text(file.path()) catch e { fail Failure.read_failed("{e}") }
@@ -41,6 +46,16 @@ fn load<T: Owned>(file: cli.File, parse: fn(Str) -> T fails Mistakes) -> T {
       "{place}: {mistake.message}"
     }))
   }
+}
+
+fn choose(take everyone: List<Client>, only: Text?, clients_file: cli.File) -> List<Client> {
+  id = only else return everyone
+  chosen = everyone.filter(client => client.id == id)
+  if chosen.is_empty() {
+    fail Failure.no_such_client("{clients_file} has no client `{id}`")
+  }
+
+  chosen
 }
 
 fn sheets_for(pack: Pack, book: Rules, client: Client, as_html: Bool) -> List<Sheet> {
@@ -68,8 +83,8 @@ fn summary_row(pack: Pack, client: Client) -> List<Text> {
   [client.id] + counts.map(count => "{count}")
 }
 
-fn save(folder: cli.File, sheets: [Sheet]) {
-  output.save(folder.path(), sheets) catch e {
+fn save(folder: cli.File, sheets: [Sheet], only: Text?) {
+  output.save(folder.path(), sheets, only) catch e {
     fail Failure.write_failed(match e {
       output.ForeignFile(file) => "{folder} is unchanged, as {file.name} in it was added or edited "
         + "by someone else: move that, or choose another folder"
@@ -128,7 +143,7 @@ fn run(options: Options) {
 
   var rows: List<List<Text>> = [["Client", "To bring", "Undecided", "Received", "Questions"]]
   var sheets = List<Sheet>()
-  for client in everyone {
+  for client in choose(everyone, options.only, options.clients) {
     pack = packs.plan(book, client) catch tangled {
       line = book.documents[tangled.document].line
       fail Failure.mistakes([
@@ -141,7 +156,7 @@ fn run(options: Options) {
     sheets.append(sheets_for(pack, book, client, options.html))
   }
 
-  if options.out is some(folder) { save(folder, sheets) }
+  if options.out is some(folder) { save(folder, sheets, options.only) }
 
   summary = unicode.format_table(rows, [:left, :right, :right, :right, :right])
   io.write_stdout(summary) catch e { fail Failure.write_failed("couldn't print the summary: {e}") }
@@ -160,7 +175,7 @@ fn main() -> u8 {
   run(options) catch failure {
     return match failure {
       :mistakes(messages) => report(1, messages)
-      :read_failed(message) => report(2, [message])
+      :read_failed(message) | :no_such_client(message) => report(2, [message])
       :write_failed(message) => report(3, [message])
     }
   }

@@ -277,3 +277,117 @@ test "next year's file is just what the model says" (year_end: YearEnd) with sce
     expect run_command(start_next_year) == CommandResult { stdout: year_end.expected_file() }
   })
 }
+
+const desk_rules = """
+  year: 2026
+  office: Harbor Street Tax
+  fact owns_home: Did you own your home?
+  list employer: Who did you work for?
+  document photo_id: Photo ID
+    always: we have to confirm who you are
+  document w2 for each employer: Form W-2 from \{employer}
+    always: you had wages
+  document tax_bills: Property tax bills
+    when owns_home: you own your home
+
+  """
+
+const desk_clients = """
+  year: 2026
+  client ada: Ada
+    owns_home: no
+    employer: none
+  client bo: Bo
+    employer: Acme
+    employer: Bolt
+    employer: no others
+    received: w2 for Acme
+  client bo-lindqvist: Bo Lindqvist
+    owns_home: yes (carried over)
+    received: photo_id
+
+  """
+
+fn with_desk(scene: fn()) {
+  scenarios.run(
+    main,
+    autostart: false,
+    files: [("rules", desk_rules), ("clients", desk_clients)],
+    scene,
+  )
+}
+
+test "--only prints one row, as wide as if there were nobody else" with scenarios {
+  with_desk(() => {
+    expect run_command("rules clients {each("", "--only ada", "--only nobody")} --only bo")
+      == CommandResult {
+        stdout: "Client  To bring  Undecided  Received  Questions\n"
+          + "bo             2          1         1          1\n",
+      }
+  })
+}
+
+test "--only writes that client's sheets, and nobody else's" with scenarios {
+  with_desk(() => {
+    expect run_command("rules clients --only bo-lindqvist --out desk --html") == CommandResult {
+      stdout: "Client        To bring  Undecided  Received  Questions\n"
+        + "bo-lindqvist         1          1         1          1\n",
+    }
+
+    expect read_file("desk/bo-lindqvist/intake.html") is not none
+    expect read_file("desk/bo/intake.html") is none
+  })
+}
+
+test "an id that nobody has is named, and nothing is written" with scenarios {
+  id = each("lindqvist", "reyes", "b", "Bo", "bo ", "bo/")
+  with_desk(() => {
+    write_file("clients", desk_clients + "# client reyes: Tomas Reyes\n#   owns_home: no\n")
+    expect run_command("rules clients --only '{id}' {each("", "--out desk")}")
+      == CommandResult { exit_code: 2, stderr: "packs: clients has no client `{id}`\n" }
+    expect read_file("desk/.packs") is none
+  })
+}
+
+test "a mistake anywhere is reported with --only, ahead of an id that nobody has" with scenarios {
+  (file, text, line) = each(("rules", desk_rules, 11), ("clients", desk_clients, 13))
+  with_desk(() => {
+    write_file(file, text + "  owns_boat: yes\n")
+    refused = run_command("rules clients --only {each("bo", "reyes")}")
+    expect refused.exit_code == 1 and refused.stdout == ""
+    expect refused.stderr.starts_with("packs: {file}:{line}: ")
+    expect refused == run_command("rules clients")
+  })
+}
+
+test "--only needs an id, and can't go with --next-year" with scenarios {
+  options = each("--only", "--only=", "--only ''", "--only --html", "--only bo --next-year")
+  with_desk(() => {
+    write_file("rules", "a mistake, which a wrong option comes ahead of")
+    refused = run_command("rules clients {options}")
+    expect refused.exit_code == 2 and refused.stdout == ""
+    expect refused.stderr.lines()[0].contains("--only")
+  })
+}
+
+test "--only can name an id that looks like an option" with scenarios {
+  id = each("-", "-a", "--", "--html", "--out")
+  with_desk(() => {
+    write_file("clients", desk_clients + "client {id}: Dash")
+    expect run_command("rules clients --only={id} --out desk").exit_code == 0
+    expect read_file("desk/{id}/letter.txt") is not none
+  })
+}
+
+test "--only says to choose another folder than the one with everyone's packs" with scenarios {
+  with_desk(() => {
+    expect run_command(write_all).exit_code == 0
+    expect run_command("{write_all} --only bo") == CommandResult {
+      exit_code: 3,
+      stderr: "packs: packs is unchanged, as it has the packs that were written for everyone: "
+        + "choose another folder for --only\n",
+    }
+
+    expect read_file("packs/ada/letter.txt") is not none
+  })
+}

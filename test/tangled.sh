@@ -75,6 +75,14 @@ expect_giving_up --out new_packs
 test ! -e new_packs
 expect_giving_up
 
+# With --only, it stops just a run for the client whose document it is.
+"$PROGRAM" rules clients --only easy --out desk > out
+printf '%s\n' 'Client  To bring  Undecided  Received  Questions' \
+  'easy           0          0         0          0' | cmp out -
+cp -R desk earlier_desk
+expect_giving_up --only reyes --out desk
+diff -r earlier_desk desk
+
 { echo 'rental: no others'; numbered 50 'lives_in_sN: no\nin_sN for 1 Elm: yes'; } | write_client 1
 expect_counts '1 +0 +0 +0'
 
