@@ -391,3 +391,78 @@ test "--only says to choose another folder than the one with everyone's packs" w
     expect read_file("packs/ada/letter.txt") is not none
   })
 }
+
+// Each sheet that a client could have in a folder.
+fn pack_in(folder: Str, id: Str) -> List<Text?> {
+  ["letter", "intake", "questionnaire"].flat_map(sheet => {
+    ["txt", "html"].map(kind => read_file("{folder}/{id}/{sheet}.{kind}"))
+  })
+}
+
+fn cells(summary: Str) -> List<List<Text>> {
+  summary.lines().map(row => row.words().map(cell => Text(cell)))
+}
+
+test "sheets and counts are the same with --only" (case: Case, others: [Case; 2], as_html: Bool)
+    with scenarios {
+  // These clients share their rules, and their ids begin alike.
+  ids: List<Text> = ["a-2", "a", "aa"]
+  practices = [case, others[0], others[1]].map(other => {
+    Case { ..other, shape: case.shape, single: case.single, each: case.each }.practice()
+  })
+
+  command = if as_html { "rules clients --html" } else { "rules clients" }
+  with_tool(() => {
+    write_file("rules", practices[0].rules_text)
+    write_file(
+      "clients",
+      List
+        .filled_by(ids.size, i => {
+          practices[i].clients_text.replace("client a:", "client {ids[i]}:")
+        })
+        .join(""),
+    )
+
+    whole = run_command("{command} --out packs")
+    expect whole.exit_code == 0
+    rows = cells(whole.stdout)
+    for i, id in ids {
+      alone = run_command("{command} --only {id} --out desk")
+      expect alone.exit_code == 0 and cells(alone.stdout) == [rows[0], rows[i + 1]]
+      expect pack_in("desk", id) == pack_in("packs", id)
+      expect ids.filter(other => pack_in("desk", other).any(sheet => sheet is not none)) == [id]
+    }
+  })
+}
+
+test "wherever the desk writes new answers, everyone's packs are kept" with scenarios {
+  folder = each("desk", "all/packs", "./all/packs/", "all", "all/packs/bo", "all/packs/desk")
+  ids: List<Text> = ["ada", "bo", "bo-lindqvist"]
+  with_desk(() => {
+    write_file("all/.DS_Store", "")
+    expect run_command("rules clients --out all/packs").exit_code == 0
+    before = ids.map(id => pack_in("all/packs", id))
+
+    // The others needn't even be in the desk's file.
+    write_file("clients", "year: 2026\nclient bo: Bo\n  owns_home: no\nclient cy: Cy")
+    for id in ["bo", "cy", "bo"] {
+      redone = run_command("rules clients --only {id} --out {folder}")
+      expect redone.exit_code == if folder.ends_with("desk") { 0 } else { 3 }
+      expect ids.map(other => pack_in("all/packs", other)) == before
+    }
+  })
+}
+
+test "whatever fails, the desk has the last client's pack or the next one's" with scenarios {
+  with_desk(() => {
+    expect run_command("rules clients --only bo --out desk").exit_code == 0
+    check_all_or_nothing("rules clients --only ada --out desk")
+  })
+}
+
+test "a run with --only takes turns with another, or with one for everyone" with scenarios {
+  (first, second) = each(("--only ada", "--only bo"), ("--only ada", ""), ("", "--only ada"))
+  with_desk(() => {
+    check_concurrent("{write_all} {first}", "{write_all} {second}", busy: ["it's busy"])
+  })
+}

@@ -41,6 +41,10 @@ test "$(ls packs | wc -l)" -eq 1001
 grep -Eq '^landlord +0 +3202 +0 +6203$' summary
 grep -q '^6203\. ' packs/landlord/questionnaire.txt
 
+"$PROGRAM" rules clients --only landlord --out desk > alone
+sed -n '1p; /^landlord /p' summary | cmp alone -
+diff -r packs/landlord desk/landlord
+
 # Every answer and name carries, and carries again a year later.
 awk 'BEGIN {
   print "carry rental unless sold and not sold: whole list\ncarry managed: yes"

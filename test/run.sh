@@ -30,6 +30,19 @@ expect_text packs/okafor/letter.txt 'Form W-2 from Bluebird Cafe'
 touch packs/okafor/.DS_Store
 expect_exit 0 write_packs --out packs/
 
+# The desk redoes one client after another, but not in everyone's folder, under any of its names.
+cp -R packs earlier
+ln -s packs shortcut
+for id in okafor reyes lindqvist; do
+  expect_exit 0 write_packs --only "$id" --out desk
+  test "$(ls desk)" = "$id"
+  diff -r -x .DS_Store "packs/$id" "desk/$id"
+  for folder in packs "$PWD/packs/" shortcut shortcut/; do
+    expect_exit 3 write_packs --only "$id" --out "$folder"
+  done
+done
+diff -r earlier packs
+
 # Neither a link nor the working folder is replaced.
 ln -s ../out packs/link
 expect_exit 3 write_packs --out packs

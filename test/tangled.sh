@@ -83,6 +83,16 @@ cp -R desk earlier_desk
 expect_giving_up --only reyes --out desk
 diff -r earlier_desk desk
 
+# The same goes if the tangled client comes first.
+write_states 30
+printf '%s\n' 'year: 2026' 'client reyes: B' 'rental: 12 Elm' 'rental: 4 Oak' \
+  'client bo: Bo' 'rental: none' > clients
+"$PROGRAM" rules clients --only bo > out
+printf '%s\n' 'Client  To bring  Undecided  Received  Questions' \
+  'bo             0          0         0          0' | cmp out -
+expect_giving_up --only reyes
+
+write_states 50
 { echo 'rental: no others'; numbered 50 'lives_in_sN: no\nin_sN for 1 Elm: yes'; } | write_client 1
 expect_counts '1 +0 +0 +0'
 
