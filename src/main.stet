@@ -49,6 +49,12 @@ fn load<T: Owned>(file: cli.File, parse: fn(Str) -> T fails Mistakes) -> T {
 }
 
 fn choose(take everyone: List<Client>, only: Text?, clients_file: cli.File) -> List<Client> {
+  // A run is for everyone, or for just the client with that id, and fails only if there's none.
+  claim fails == (only is some(wanted) and not everyone.any(client => client.id == wanted))
+  claim if succeeds {
+    identical(result, everyone.filter(client => only is none or only == client.id))
+  }
+
   id = only else return everyone
   chosen = everyone.filter(client => client.id == id)
   if chosen.is_empty() {
@@ -136,6 +142,16 @@ fn run(options: Options) {
   claim before io.write_stdout(_) { next_year.plan never failed _ }
   claim before next_year.plan(_, _, _) { io.write_stdout never called }
   claim if succeeds { next_year.plan never failed _ }
+
+  // The id is looked for only once both files have been accepted, and nothing is saved or printed
+  // unless it's found. Nobody else's pack is worked out, so their documents can't stop the run.
+  claim before choose(_, only, _) {
+    only == options.only and rules.parse returned _ and clients.parse returned _
+  }
+
+  claim before output.save(_, _, only) { only == options.only and choose returned _ }
+  claim before io.write_stdout(_) { options.only is none or choose returned _ }
+  claim before packs.plan(_, client, _) { options.only is none or options.only == client.id }
 
   book = load(options.rules, text => rules.parse(text))
   everyone = load(options.clients, text => clients.parse(text, book))

@@ -33,6 +33,8 @@ const clutter: List<Text> = [".DS_Store", "Thumbs.db", "desktop.ini"]
 // `only` is the id of the client that the run was limited to.
 pub fn save(folder: Path, sheets: [Sheet], only: Text? = none)
     fails ForeignFile | HoldsEveryone | io.Error | error.Error {
+  claim if succeeds and only is some(id) { Manifest.check_redo(_, id) returned _ }
+
   options = system.TreeOptions {
     max_total_bytes: Size.largest(),
     max_entries: Size.largest(),
@@ -85,6 +87,14 @@ fn read_manifest(path: Path) -> Manifest {
 // Fails unless this client's pack may take the folder's place. Returns whether the folder will
 // still be for everyone, as it is when they were the only client.
 fn Manifest.check_redo(self, id: Str) -> Bool {
+  // No other client's file that was written for everyone is given up, now or by a later run.
+  claim every name, _ in @hashes {
+    if @is_for_everyone and succeeds { client_of(name) == id and result }
+  }
+
+  // The desk can always go on to its next client.
+  claim if not @is_for_everyone or @hashes.is_empty() { succeeds and not result }
+
   if not @is_for_everyone or @hashes.is_empty() { return false }
   if @hashes.any((name, _) => client_of(name) != id) { fail HoldsEveryone {} }
   true
