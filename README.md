@@ -16,13 +16,14 @@ This prints a summary, and writes a folder for each client:
 | intake.txt | For staff: what to collect, ask and confirm, and the line that records each answer |
 
 Add `--html` for pages to print from a browser. Leave out `--out` to just check your files and see
-the summary. As answers and documents come in, add them to the clients file and run it again. Each
-January, `--next-year` [starts the new year's clients file](#starting-next-year).
+the summary. As answers and documents come in, add them to the clients file and run it again, for
+everyone or [for one client](#at-the-front-desk). Each January, `--next-year`
+[starts the new year's clients file](#starting-next-year).
 
 Each run replaces the whole output folder, with packs that only you can read. If you've added or
 edited anything in it, the run stops and changes nothing. But don't save a file there during a run,
 as it can be lost. The exit code is 1 for mistakes in your files or a rule that's too tangled, 2
-for a wrong option or an unreadable file, and 3 if the output couldn't be written.
+for a wrong option, an unknown id or an unreadable file, and 3 if the output couldn't be written.
 
 ## The rules file
 
@@ -74,6 +75,27 @@ for a wrong option or an unreadable file, and 3 if the output couldn't be writte
   known, and the letter states it if a change could alter the list. If it has changed, edit its line.
 - A line belongs to the nearest `client` line above it, however it's indented.
 
+## At the front desk
+
+When a client walks in with answers or documents:
+
+1. Record them under that client in the clients file, as the intake sheet's `Record:` lines show.
+2. Redo their pack in the desk's own folder, with the id exactly as it is on their `client` line:
+
+       tmp/main rules.txt clients.txt --only okafor --out desk
+
+3. If the run reports a mistake, mend it and run it again, even if it's on another client's line.
+4. Print desk/okafor/intake.txt, or intake.html if you added `--html`. Do that before the next
+   client, whose pack will replace this one. If you have several desks, give each its own folder.
+
+The sheets, and the summary's one row, have just what a run for everyone would give that client.
+Another client's tangled document doesn't stop the run. An id that nobody has does (exit 2).
+
+**`--only` won't write to a folder where a run for everyone left other clients' packs.** It stops,
+and changes nothing (exit 3). So that folder always has the packs of one whole run, and the new
+answers reach it at your next run for everyone. If you run everyone into the desk's folder by
+mistake, delete that folder or choose another.
+
 ## Starting next year
 
 Say in your rules what carries over, below the facts and lists that these lines name:
@@ -119,7 +141,7 @@ In January:
 4. Change `year:` in the rules, along with `due:` and anything else that's new.
 5. Write the packs as usual, from the new file.
 
-`--next-year` can't go with `--out` or `--html` (exit 2), and 9999 has no next year (exit 1).
+`--next-year` can't go with `--out`, `--html` or `--only` (exit 2). 9999 has no next year (exit 1).
 
 ## Commenting out a client or a document
 
@@ -187,6 +209,15 @@ gets a pack, it's proved that:
 It's also proved that a run saves at most once, and only after both files have been accepted. If it
 gives up on a document, it saves nothing, prints no summary and fails.
 
+For `--only`, it's proved that:
+
+- The id is looked for only after both files have been accepted, and is refused just if no client has
+  it. Then nothing is saved, and no summary is printed.
+- No other client's pack is worked out.
+- A save doesn't succeed if the folder's list of files, as it was read, is from a run for everyone
+  and has another client's. Reading and writing that list, and leaving a refused folder as it was,
+  are only tested.
+
 For `--next-year`, the proofs end at which lines a client gets, before they're put into words. For
 any rules, and any client whom the run doesn't give up on, it's proved that:
 
@@ -219,8 +250,10 @@ These are only tested:
 - **The text of next year's file:** its year, its order and wording, that it has every client, and
   that it reads back as just what was carried or reset, with nothing received. On generated rules
   and clients, it's compared with a model and read back. Awkward names are read back too.
-- **Saving,** through crashes, power cuts, a second run and files of your own that were in the
-  folder before the run.
+- **That a client's sheets and counts are the same with `--only`.** Both kinds of run are compared
+  on generated rules and clients, as text and as HTML.
+- **Saving,** with and without `--only`, through crashes, power cuts, a second run and files of your
+  own that were in the folder before the run.
 
 It isn't proved that a run finishes, or that the rest of it doesn't crash. A thousand clients with
 200 documents take about a second.
