@@ -190,18 +190,17 @@ each document's status and reasons, the questions, and the carried-over facts to
 src/meaning.stet says what the rules mean, apart from the code. For any rules and any client who
 gets a pack, it's proved that:
 
-- Each document is in the pack once, or once for each employer or property, and a condition about an
-  employer or a property is judged on that one's own facts.
+- Each document is considered once, or once for each employer or property, on that one's own facts.
 - A document is dropped only if it's been received, or no answers could make it necessary.
-- A document is marked as needed just if it's needed whatever the answers are, and hasn't been
-  received.
-- A needed document has every reason that's certain to apply, and if there are any, no others. If
-  there are none, one of the reasons that it offers is bound to apply. Those are all that could
-  apply, leaving out any about an employer or a property that hasn't been named.
+- The documents to bring are exactly those that are needed whatever the answers are, and haven't
+  been received.
+- A needed document's reasons are exactly those that are certain to apply. If none is certain, it
+  gets all the possible ones, apart from any about an unnamed employer or property, and at least one
+  of those is bound to apply.
 - Each question could change whether some document is still owed, and the answers together settle
   every document.
-- A carried-over fact is stated just if a change in it could alter the list, perhaps along with
-  other answers or changes. If the stated facts and this year's are right, no other stale fact can
+- The carried-over facts to state are exactly those where a change could alter the list, alone or
+  with other answers or changes. If those and this year's facts are right, no other stale fact can
   hide a document or add one.
 - A question about an unnamed employer or property comes with its list's question, and putting a
   question into words can't crash.
@@ -211,20 +210,21 @@ gives up on a document, it saves nothing, prints no summary and fails.
 
 For `--only`, it's proved that:
 
-- The id is looked for only after both files have been accepted, and is refused just if no client has
-  it. Then nothing is saved, and no summary is printed.
+- The id is looked for only after both files have been accepted. If a client has it, it's found. If
+  nobody does, nothing is saved, and no summary is printed.
 - No other client's pack is worked out.
-- A save doesn't succeed if the folder's list of files, as it was read, is from a run for everyone
-  and has another client's. Reading and writing that list, and leaving a refused folder as it was,
-  are only tested.
+- Saving fails if the folder's record of its last run shows other clients' packs from a run for
+  everyone. **That those packs are then left unharmed is only tested.** So are reading and writing
+  that record, and telling which client each file belongs to.
 
 For `--next-year`, the proofs end at which lines a client gets, before they're put into words. For
 any rules, and any client whom the run doesn't give up on, it's proved that:
 
 - The client gets every answer, name, `# Check` and closed list that the rules call for, and no
   other.
-- Apart from resets, each answer, name and closed list was known of that same client, unchanged.
-- A list that stays closed keeps every name whose `unless` isn't certainly true.
+- Apart from resets, each answer and name was known of that same client, unchanged.
+- A list is closed only if it was closed already, and it then loses only the names whose `unless` is
+  certainly true.
 
 It's also proved that such a run works out no pack and saves nothing. It prints only after both
 files have been accepted, and if it gives up on an `unless`, it prints none of the file and fails.
@@ -236,10 +236,11 @@ These are only tested:
   only declared facts, of the client or of its own list, and no list has a name twice. Which
   spellings count as the same name is only tested. So are telling a name from a mistyped answer, and
   that no two of a client's papers share a title.
-- **When a run gives up.** The proofs would allow giving up on any document, and bound only the
-  steps that are kept in memory for one decision. It's tested that the generated clients and the
-  large cases get their packs, and that a document's papers and reasons share one limit. The same
-  goes for an `unless` and a client's items.
+- **Putting a run together:** that it uses the rules and the clients that it read, that every client
+  gets their own sheets and a summary row with the right counts, and which exit code a failure has.
+- **When a run gives up.** The proofs would allow giving up on any document or any `unless`. It's
+  tested that generated clients and large cases get through, and that one limit covers all of a
+  client's work on one document or one `unless`.
 - **Several unnamed employers or properties.** In the proofs, one stands for all that haven't been
   named in its list. The tests try two.
 - **The sheets.** On generated rules and clients, with up to two lists and two named items in a
@@ -255,5 +256,6 @@ These are only tested:
 - **Saving,** with and without `--only`, through crashes, power cuts, a second run and files of your
   own that were in the folder before the run.
 
-It isn't proved that a run finishes, or that the rest of it doesn't crash. A thousand clients with
-200 documents take about a second.
+It isn't proved that a whole run finishes, or that it can't crash. A thousand clients with 200
+ordinary documents take about a second. A document that's nearly too tangled can take that long for
+each client.
