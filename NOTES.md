@@ -2,9 +2,7 @@
 
 ## Open questions about the spec
 
-- Should `--only` update one pack inside the folder that has everyone's? That would mix two runs'
-  packs, against rule 7, and replacing the folder would break rule 14. So today that run stops and
-  changes nothing (exit 3), and the desk uses a folder of its own. A yes means relaxing rule 7.
+None.
 
 ## Rules that must always hold
 
