@@ -466,3 +466,47 @@ test "a run with --only takes turns with another, or with one for everyone" with
     check_concurrent("{write_all} {first}", "{write_all} {second}", busy: ["it's busy"])
   })
 }
+
+// A line that's added to these rules is line 13.
+const tuition_rules = """
+  year: 2026
+  office: Harbor Street Tax
+  fact owns_home: Did you own your home?
+  fact tuition: Did you pay tuition?
+  list employer: Who did you work for?
+  fact tips for each employer: Did you get tips at \{employer}?
+  document w2 for each employer: Form W-2 from \{employer}
+    always: you had wages
+  document tip_log for each employer: Your record of tips at \{employer}
+    when tips: you had tips
+  document form_1098t: Form 1098-T
+    when tuition: you paid tuition
+
+  """
+
+// The first of `lines` is line 3 of the clients file.
+fn with_ada(more_rules: Str, lines: Str, scene: fn()) {
+  scenarios.run(
+    main,
+    autostart: false,
+    files: [
+      ("rules", tuition_rules + more_rules),
+      ("clients", "year: 2026\nclient ada: Ada\n{lines}"),
+    ],
+    scene,
+  )
+}
+
+fn expect_mistake(message: Str) {
+  expect run_command("rules clients")
+    == CommandResult { exit_code: 1, stderr: "packs: {message}\n" }
+}
+
+test "a reason under a fact doesn't join the document above" with scenarios {
+  more_rules = "fact mortgage: Did you pay a mortgage?\n  when owns_home: only ask homeowners"
+  with_ada(more_rules, "owns_home: yes\ntuition: no\nemployer: none", () => {
+    expect_mistake(
+      "rules:14: the document above was ended by line 13: move this line directly under a document"
+    )
+  })
+}
