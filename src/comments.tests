@@ -1,4 +1,5 @@
-// Checks, for both files, whom each line belongs to when there are comments among them.
+// Checks, for both files, whom each line belongs to when there are comments or declarations among
+// them.
 import ./clients
 import ./rules
 import ./samples
@@ -31,8 +32,9 @@ test "commenting out a document, or the start of one, changes no other document"
   expect accepted == whole.size
 }
 
-// What a line does. An `owned` one needs a client or a document, and a `free` one doesn't.
-type Role = heading | ending | owned | free
+// What a line does. An `owned` one needs a client or a document, and a `free` one doesn't. A
+// `declaring` one ends a document, but not a client.
+type Role = heading | ending | declaring | owned | free
 
 // N stands for the line's position, which keeps names apart.
 table Line        | role: Role | in_clients: Str        | in_rules: Str {
@@ -51,24 +53,28 @@ table Line        | role: Role | in_clients: Str        | in_rules: Str {
   longer_keyword  | :free      | "# clients cN: C"      | "# see document dN: D"
   other_file      | :free      | "# document dN: D"     | "# client cN: C"
   commented_line  | :free      | "# job: J"             | "# always: why"
-  setting         | :free      | "year: 2026"           | "fact fN: Q?"
-  list            | :free      | ""                     | "list lN: Q?"
+  setting         | :declaring | "year: 2026"           | "fact fN: Q?"
+  list            | :declaring | ""                     | "list lN: Q?"
+  blank           | :free      | ""                     | ""
 }
 
 // Each file begins with six lines, which end inside a client or a document.
 const rules_start = "year: 2026\noffice: O\nlist job: Q?\nfact p: Q?\ndocument id: ID\nalways: why"
 const clients_start = "year: 2026\n\n\n\nclient a: A\njob: J"
 
-// Returns the number of each line that has lost its heading, with that of the comment to blame.
-fn strays(lines: [Line]) -> List<(Int, Int)> {
+// Returns the number of each line that has lost its heading, with that of the line to blame.
+fn strays(lines: [Line], is_rules: Bool) -> List<(Int, Int)> {
   List.filled_by(lines.size, at => at).filter_map(at => {
-    above = try lines[..at].find_last_where(line => line.role is :heading | :ending)
-    if lines[at].role is :owned and lines[above].role is :ending {
-      (at + 7, above + 7)
-    } else {
-      none
-    }
+    if lines[at].role is not :owned { return none }
+
+    start = lines[..at].find_last_where(line => line.role is :heading | :ending) else 0
+    end = try lines[start..at].find_where(line => line.ends_section(is_rules))
+    (at + 7, start + end + 7)
   })
+}
+
+fn Line.ends_section(self, is_rules: Bool) -> Bool {
+  @role is :ending or (is_rules and @role is :declaring)
 }
 
 fn mistakes_in(lines: [Line], is_rules: Bool) -> List<source.Mistake> {
@@ -86,14 +92,16 @@ fn mistakes_in(lines: [Line], is_rules: Bool) -> List<source.Mistake> {
   []
 }
 
-test "a line is a mistake just if a comment has ended what it would belong to" (lines: List<Line>) {
-  expected = strays(lines)
-  found = mistakes_in(lines, each(false, true))
+test "a line is a mistake just if what it would belong to has been ended" (lines: List<Line>) {
+  is_rules = each(false, true)
+  expected = strays(lines, is_rules)
+  found = mistakes_in(lines, is_rules)
   expect found.map(mistake => mistake.line else 0) == expected.map(stray => stray.0)
   for at, mistake in found { expect mistake.message.contains("line {expected[at].1}:") }
 }
 
 test "each kind of line ends a client or a document, or doesn't" {
   line = each(Line.all)
-  expect mistakes_in([line, :answer], each(false, true)).is_empty() == (line.role is not :ending)
+  is_rules = each(false, true)
+  expect mistakes_in([line, :answer], is_rules).is_empty() != line.ends_section(is_rules)
 }

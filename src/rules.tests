@@ -105,7 +105,7 @@ test "`carry` and `reset` lines are read" {
 test "a `carry` or a `reset` can stand wherever a `fact` can" {
   line = each("carry married: yes", "reset married: yes")
   place =
-    each("document a: A\nLINE\nalways: why", "document a: A\nalways: why\n# document b: B\nLINE")
+    each("document a: A\nalways: why\nLINE", "document a: A\nalways: why\n# document b: B\nLINE")
   rules = parse_after_declarations(place.replace("LINE", line))
   expect rules.rollovers.has("married") and rules.documents["a"].reasons.size == 1
 }
@@ -206,4 +206,54 @@ test "a commented-out document's reasons don't join the document above" {
       "12: this line is under the commented-out heading on line 9: "
         + "comment out the rest of its lines, or reword the comment",
     ]
+}
+
+// Each line that belongs to a document is indented.
+const two_documents = """
+  list job: Q?
+  fact p: Q?
+  document a: A
+    always: first
+
+    # A comment ends nothing.
+    staff: second
+    when p: third
+  document b: B
+    staff: fourth
+    for each job: fifth
+    for each job when p: sixth
+  """
+
+const required_settings: List<Text> = ["year: 2026", "office: O"]
+
+test "a document has only the reasons and notes that are directly under it" {
+  other = each(
+    "year: 2026",
+    "office: O",
+    "fact q: Q?",
+    "fact q for each job: Q?",
+    "list home: Q?",
+    "carry p: yes",
+    "carry job unless p: names",
+    "reset p: no",
+  )
+  settings = required_settings.filter(setting => setting != other).join("\n")
+  lines = two_documents.lines()
+  index = each(2..=12)
+  text = samples.with_line("{two_documents}\n{settings}", index, each("", "  ") + other)
+
+  var cut_off = List<Int>()
+  for at in index..lines.size {
+    if lines[at].starts_with("document") { break }
+    if lines[at].starts_with("  ") and not lines[at].contains("#") { cut_off.push(at + 2) }
+  }
+
+  if cut_off.is_empty() {
+    expect parse(text).documents.map((_, one) => (one.reasons.map(it => it.text), one.staff_notes))
+      == [(["first", "third"], ["second"]), (["fifth", "sixth"], ["fourth"])]
+  } else {
+    expect parse(text) fails Mistakes { all }
+      and all.map(one => one.line else 0) == cut_off
+      and all.all(one => one.message.contains("ended by line {index + 1}:"))
+  }
 }
