@@ -27,6 +27,7 @@ None.
     client and nothing received. A run that fails prints none of it.
 13. My sheets and counts are the same with `--only` as without it.
 14. (The preparer.) Redoing one client's pack never costs me the packs that I wrote for everyone.
+15. (The preparer.) A document has only the reasons and notes that I wrote directly under it.
 
 ## Other rules that a user would notice
 
@@ -61,7 +62,8 @@ None.
   jobs at one employer need two names.
 - A control character or a word processor's line break is a mistake, even in a comment.
 - Each line that's left under a commented-out heading is reported, with the line of the nearest such
-  comment above it.
+  comment above it. So is each reason or note below a document that something else has ended, with
+  the first line that ended it. A declaration or a setting does so even if it's refused.
 - An item's name has a letter or a digit. It can't be an answer such as "none", "yes" or "TBD",
   even with punctuation or a remark after it, or the intake sheet's blank, `NAME`. It can't contain
   "no others", "for each one", "last year" or a common misspelling of the carried-over mark. Any

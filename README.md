@@ -51,6 +51,9 @@ for a wrong option, an unknown id or an unreadable file, and 3 if the output cou
   Declare each above its first use. Clients see these names too: `owns_home` reads as "Owns home".
 - A `document` is needed if any reason under it applies. A reason begins with `always`,
   `when CONDITION`, `for each LIST` or `for each LIST when CONDITION`.
+- A document's reasons and `staff:` notes go directly under it. A `fact`, `list`, `carry` or `reset`
+  line, or a setting, ends the document above, so a reason or a note between there and the next
+  `document` line is a mistake. Blank lines and ordinary comments end nothing.
 - A condition has facts, `not`, `and` and `or`. Mixing `and` with `or` needs parentheses.
 - A text can have `{year}`, `{last_year}` and, under `for each`, the list's name in braces.
 - `contact`, `due` and `staff` are optional. In both files, a line that begins with `#` is a comment.

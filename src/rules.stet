@@ -92,7 +92,7 @@ type Reader {
   claim resets_only_client_facts(@topics, @rollovers)
 
 // The lines under a `document` line that had a mistake are skipped, as they'd only repeat it.
-type Section = top | document(Text) | skipped | commented_out(line: Int)
+type Section = top | document(Text) | skipped | ended(line: Int) | commented_out(line: Int)
 
 pub fn parse(text: Str) -> Rules fails Mistakes {
   var reader = Reader {}
@@ -137,6 +137,8 @@ fn Reader.read_line(edit self, number: Int, line: Str) {
 
   (head, text) = source.split(line)
   words = head.words().list()
+  if ends_document(words) and @section is :document(_) | :skipped { @section = :ended(number) }
+
   match words {
     ["year"] => {
       if @year is not none { fail Problem { message: "`year` is given twice" } }
@@ -167,6 +169,11 @@ fn Reader.read_line(edit self, number: Int, line: Str) {
     }
     else => fail Problem { message: "`{head}` isn't a setting, list, fact, document or reason" }
   }
+}
+
+// A reason or a note under one of these would seem to be about it, and not about any document.
+fn ends_document(words: [Str]) -> Bool {
+  words is ["year" | "office" | "contact" | "due"] | ["fact" | "list" | "carry" | "reset", ..]
 }
 
 fn Reader.add_topic(edit self, name: Str, kind: TopicKind, text: Str) {
@@ -277,6 +284,10 @@ fn Reader.current_document(self) -> Text? {
   match @section {
     :document(name) => name
     :skipped => none
+    :ended(line) => fail Problem {
+      message: "the document above was ended by line {line}: "
+        + "move this line directly under a document",
+    }
     :commented_out(comment_line) => fail source.stray_line(comment_line)
     :top => fail Problem { message: "this line belongs under a `document` line" }
   }

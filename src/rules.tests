@@ -257,3 +257,12 @@ test "a document has only the reasons and notes that are directly under it" {
       and all.all(one => one.message.contains("ended by line {index + 1}:"))
   }
 }
+
+test "a line ends a document even if it or the document has a mistake" {
+  (document, fact, first) =
+    each(("document a: A", "fact Blind: Q?", "8"), ("document A: A", "fact blind: Q?", "7"))
+  expect mistakes_in("{document}\n{fact}\nalways: why") == [
+    "{first}: a name has only lower-case letters, digits and _",
+    "9: the document above was ended by line 8: move this line directly under a document",
+  ]
+}
