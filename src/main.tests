@@ -510,3 +510,23 @@ test "a reason under a fact doesn't join the document above" with scenarios {
     )
   })
 }
+
+test "an answer with a remark doesn't become an employer" with scenarios {
+  text = each(
+    "none — she retired",
+    "None. She retired.",
+    "none this year",
+    "unknown? ask her",
+    "yes: Acme",
+    "no other employers",
+    "none besides Acme",
+    "Yes! Communities",
+  )
+  with_ada("", "employer: Acme\nemployer: {text}", () => {
+    expect_mistake(
+      "clients:4: this begins like an answer: write just a name, none, no others or unknown, and "
+        + "put any remark on its own line, after a #. In a real name, follow the answer with a "
+        + "space and a capital, as in `Yes Communities` for `Yes! Communities`, or put a word first"
+    )
+  })
+}
