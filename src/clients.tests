@@ -1,3 +1,4 @@
+import unicode
 import ./samples
 
 // The first of `lines` is line 3.
@@ -178,6 +179,62 @@ test "an answer with a remark after it is never a name" {
   }
 }
 
+// Every answer but `no others`, which can't be anywhere in a name.
+const opening_answers: List<Text> = [
+  "yes", "no", "none", "no other", "no more", "n/a", "unknown", "not known", "not sure", "unsure",
+  "don't know", "don’t know", "tbd",
+]
+
+fn is_name(text: Str) -> Bool {
+  client = parse_ann("rental: {text}") catch Mistakes(_) { return false }
+  client.named_items("rental") == [Item.named(0, text)]
+}
+
+test "an answer begins a name only if a space and then a capital or a digit follow it" {
+  answer = each(opening_answers)
+  before = each("", "“", "(", "-- ")
+  for written in [answer, answer.upper_ascii()] {
+    // `no other` begins with the answer `no`, which needs a capital after it too.
+    can_begin_name = not written.starts_with("no ")
+    for gap in [" ", ".", ". ", ": ", "? ", "! ", " — ", "–", "-", " [", "” ", "/", "_", "… "] {
+      for (word, is_capital) in [("she", false), ("élan", false), ("Élan", true), ("5", true)] {
+        is_number = written is "no" | "NO" and gap is "." | ". " and word == "5"
+        expect is_name("{before}{written}{gap}{word} left")
+          == (is_number or (can_begin_name and gap == " " and is_capital))
+      }
+    }
+  }
+}
+
+test "no punctuation or symbol hides an answer, before it or after it" {
+  (first, last) = each((0x21, 0xff), (0x2010, 0x205f), (0x3001, 0x303f))
+  for code in first..=last {
+    c = Char.of(u32(code)) else continue
+    if not unicode.is_punctuation_or_symbol(c) { continue }
+
+    expect not is_name("{c}none this year") and is_name("{c}None Such Farm")
+    expect not is_name("None{c} She retired") and not is_name("None {c}She retired")
+  }
+}
+
+test "a word that only begins with an answer's letters can begin a name" {
+  answer = each("Yes", "No", "None", "N/A", "Unknown", "Not sure", "TBD")
+  for more in ["rdstrom", "ël", "\u{308}the", "2", "東"] {
+    expect is_name("{answer}{more} and sons")
+  }
+}
+
+test "an invisible character doesn't change whether a name begins with an answer" {
+  (text, expected) = each(
+    ("none this year", false),
+    ("No Other place", false),
+    ("No Other Place", true),
+    ("No. 5", true),
+    ("Nordstrom", true),
+  )
+  for disguised in samples.disguises(text) { expect is_name(disguised) == expected }
+}
+
 test "a remark about the list or about last year is never part of a name" {
   remark = each("no others", "Carried over", "carry over", "last year")
   for gap in [" ", "-", "_", " - "] {
@@ -209,6 +266,11 @@ test "a real name is accepted as it's written, even if it's close to an answer" 
     "Yes Bank",
     "Reno Others Club",
     "No Other Place",
+    "Nordstrom",
+    "Yes Communities",
+    "The Yes! Communities",
+    "NONE THIS YEAR",
+    "nobody",
     "Last Yard",
     "Cash & Carry",
     "Acme (Texas), Inc.",
