@@ -64,10 +64,13 @@ None.
 - Each line that's left under a commented-out heading is reported, with the line of the nearest such
   comment above it. So is each reason or note below a document that something else has ended, with
   the first line that ended it. A declaration or a setting does so even if it's refused.
-- An item's name has a letter or a digit. It can't be an answer such as "none", "yes" or "TBD",
-  even with punctuation or a remark after it, or the intake sheet's blank, `NAME`. It can't contain
-  "no others", "for each one", "last year" or a common misspelling of the carried-over mark. Any
-  other text on a list's line is taken for a name.
+- An item's name has a letter or a digit, and can't be the intake sheet's blank, `NAME`. It can't
+  contain "no others", "for each one", "last year" or a common misspelling of the carried-over mark.
+  Any other text on a list's line is taken for a name, unless a rule in README.md refuses it.
+- A name that begins with two answers has to pass for each, so `No Other Place` is a name, and
+  `No other Place` and `No Other place` are mistakes. Anything but a letter or a digit ends an
+  answer's last word, as in `No-Frills`. `No.` before a number can be in any capitals, with or without
+  a space.
 - A client's id, which names their folder, has only lower-case letters, digits, _ and -, and at most
   255 of them.
 - Only the first document that's too tangled is reported, at its line in the rules file. A paper

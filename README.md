@@ -78,6 +78,17 @@ for a wrong option, an unknown id or an unreadable file, and 3 if the output cou
   known, and the letter states it if a change could alter the list. If it has changed, edit its line.
 - A line belongs to the nearest `client` line above it, however it's indented.
 
+### What can be a name
+
+**An employer's or a property's name can't begin with an answer,** as `none — she retired` and
+`yes: Acme` do. The answers are yes, no, none, no other, no others, no more, n/a, unknown, not known,
+not sure, unsure, don't know and TBD. They count as whole words, in any capitals and after any
+punctuation. Such a name is allowed only if the answer is followed by a space and then a capital
+letter or a digit, or is `No.` before a number. So `Yes Bank`, `No Other Place`, `No. 5` and
+`Nordstrom` are names. For a real name that's refused, such as `Yes! Communities`, write
+`Yes Communities`, or put a word before it. This rule is a guess: `NONE THIS YEAR` and `nobody` are
+still taken for names, and would reach the letter.
+
 ## At the front desk
 
 When a client walks in with answers or documents:

@@ -6,8 +6,8 @@ import ./source { Problem }
 pub const carried_mark = "(carried over)"
 
 const answers: List<Text> = [
-  "", "no", "none", "no other", "no others", "no more", "n/a", "unknown", "not known", "not sure",
-  "unsure", "don't know", "tbd",
+  "yes", "no", "none", "no other", "no others", "no more", "n/a", "unknown", "not known",
+  "not sure", "unsure", "don't know", "tbd",
 ]
 
 const mistyped_marks: List<Text> = [
@@ -15,7 +15,7 @@ const mistyped_marks: List<Text> = [
 ]
 
 pub fn check(name: Str, list: Str) {
-  key = source.key(name)
+  key = source.key(name).replace("’", "'")
   words = " {unicode.split_where(key, is_gap).filter(word => not word.is_empty()).join(" ")} "
   if mistyped_marks.any(mark => key.contains(mark) or words.contains(mark)) {
     fail Problem { message: "to mark this as last year's, end the line with {carried_mark}" }
@@ -26,21 +26,48 @@ pub fn check(name: Str, list: Str) {
     fail Problem { message: "write the {list}'s own name in place of NAME, and nothing after it" }
   }
 
-  opening = before_remark(key)
-  if opening == "yes" {
+  bare = unicode.trim_where(key, is_gap)
+  if bare == "yes" {
     fail Problem { message: "name each one on a line of its own, as `{list}: NAME`" }
   }
 
-  if answers.has(opening) or words.contains(" no others ") {
+  if bare.is_empty() or answers.has(bare) or words.contains(" no others ") {
     fail Problem { message: "write a name, none, no others or unknown" }
+  }
+
+  (_, start) = unicode.split_prefix_where(key, is_gap)
+  if answers.any(
+    answer => start.strip_prefix(answer) is some(rest) and is_remark(rest, answer, name)
+  ) {
+    fail Problem {
+      message: "this begins like an answer: write just a name, none, no others or unknown, and "
+        + "put any remark on its own line, after a #. In a real name, follow the answer with a "
+        + "space and a capital, as in `Yes Communities` for `Yes! Communities`, or put a word first",
+    }
   }
 }
 
-// Returns `none` for `"none"`, or for `none (she retired)`.
-fn before_remark(key: Str) -> Text {
-  (clause, _) = unicode.trim_where(key, is_gap).cut_text(" - ")
-  (opening, _) = unicode.split_prefix_where(clause, c => c is not ',' | ';' | '(' | '#')
-  unicode.trim_where(opening, is_gap).replace("’", "'")
+// `rest` follows the answer in the name's key. It's a remark unless it goes on as in `Nordstrom`,
+// `No. 5` or `Yes Bank`.
+fn is_remark(rest: Str, answer: Str, name: Str) -> Bool {
+  (_, after_accents) =
+    unicode.split_prefix_where(rest, c => unicode.category(c) is :nonspacing_mark)
+  if begins_with(after_accents, c => not is_gap(c)) { return false }
+
+  if answer == "no" and rest.strip_prefix(".") is some(number) {
+    return not begins_with(number.trim_start(), unicode.is_digit)
+  }
+
+  if not rest.starts_with(" ") { return true }
+
+  // The key has lost its capitals, but it has a word for each of the name's.
+  written = source.visible(name)
+  next_word = written.words().list().last_items(rest.count(" "))[0]
+  not begins_with(next_word, c => not is_gap(c) and (unicode.is_upper(c) or unicode.is_digit(c)))
+}
+
+fn begins_with(text: Str, is_wanted: fn(Char) -> Bool) -> Bool {
+  text.first_chars(1).chars.any(is_wanted)
 }
 
 fn is_gap(c: Char) -> Bool { not unicode.is_letter(c) and not unicode.is_digit(c) }

@@ -54,16 +54,19 @@ fn tidy(raw: Str) -> Text {
   spaced.words().list().join(" ")
 }
 
-// Texts with the same key read the same, apart from their capitals. Invisible characters come in
-// with pasted text. They're left out only here, since some scripts need them to spell a name.
-pub fn key(text: Str) -> Text {
-  var visible = ""
+// Invisible characters come in with pasted text. They're left out only to judge or compare a name,
+// since some scripts need them to spell one.
+pub fn visible(text: Str) -> Text {
+  var seen = ""
   for c in text.chars {
-    if not unicode.is_default_ignorable(c) { visible.push_char(c) }
+    if not unicode.is_default_ignorable(c) { seen.push_char(c) }
   }
 
-  unicode.name_key(visible.words().list().join(" "))
+  seen.words().list().join(" ")
 }
+
+// Texts with the same key read the same, apart from their capitals.
+pub fn key(text: Str) -> Text { unicode.name_key(visible(text)) }
 
 // Splits a line at its first colon.
 pub fn split(line: Str) -> (Str, Str) {
