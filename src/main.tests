@@ -530,3 +530,11 @@ test "an answer with a remark doesn't become an employer" with scenarios {
     )
   })
 }
+
+test "a deadline or a contact under one document doesn't become everyone's" with scenarios {
+  (setting, text) = each(("due", "September 15"), ("contact", "555-0199"))
+  more_rules = "document k1: Schedule K-1\n  always: you are a partner\n  {setting}: {text}"
+  with_ada(more_rules, "", () => {
+    expect_mistake("rules:15: `{setting}` is the whole office's, and belongs above the documents")
+  })
+}
