@@ -266,3 +266,40 @@ test "a line ends a document even if it or the document has a mistake" {
     "9: the document above was ended by line 8: move this line directly under a document",
   ]
 }
+
+test "the office's deadline and contact come only from above the first document" {
+  setting = each("due", "contact")
+  without = samples.rules_text.replace("\n{setting}: ", "\n# document old: ")
+  lines = without.lines()
+  first = lines.find_where(line => line.starts_with("document")) else panic("there's a document")
+  indent = each("", "  ", "\t")
+  for index in 0..=lines.size {
+    text = samples.with_line(without, index, "{indent}{setting}: mine")
+    if index <= first {
+      book = parse(text)
+      expect (if setting == "due" { book.due } else { book.contact }) == "mine"
+    } else {
+      message = "`{setting}` is the whole office's, and belongs above the documents"
+      expect parse(text) fails Mistakes { all } and all[0] == Mistake { line: index + 1, message }
+    }
+  }
+}
+
+test "a deadline is a mistake below a document, whatever else is above it" {
+  above = each(
+    "document a: A\nalways: why\nfact blind: Q?",
+    "document a: A\nalways: why\n# document b: B",
+    "due: March 1\ndocument a: A\nalways: why",
+    "document A: A\nalways: why\n",
+  )
+  expect mistakes_in("{above}\ndue: May 1\n").last()
+    == "10: `due` is the whole office's, and belongs above the documents"
+}
+
+test "a misplaced deadline or contact ends its document, as any setting does" {
+  setting = each("due", "contact")
+  expect mistakes_in("document a: A\n{setting}: mine\nalways: why") == [
+    "8: `{setting}` is the whole office's, and belongs above the documents",
+    "9: the document above was ended by line 8: move this line directly under a document",
+  ]
+}
