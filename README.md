@@ -56,7 +56,9 @@ for a wrong option, an unknown id or an unreadable file, and 3 if the output cou
   `document` line is a mistake. Blank lines and ordinary comments end nothing.
 - A condition has facts, `not`, `and` and `or`. Mixing `and` with `or` needs parentheses.
 - A text can have `{year}`, `{last_year}` and, under `for each`, the list's name in braces.
-- `contact`, `due` and `staff` are optional. In both files, a line that begins with `#` is a comment.
+- `contact`, `due` and `staff` are optional. `contact` and `due` are the whole office's, so either is
+  a mistake anywhere below the first `document` line.
+- In both files, a line that begins with `#` is a comment.
 
 ## The clients file
 
@@ -161,7 +163,8 @@ In January:
 
 Put `#` before every one of its lines. A comment that looks like a heading ends the client or the
 document above it, so a line that you miss is reported as a mistake, and never joins another.
-Settings, and `fact`, `list`, `carry` and `reset` lines, can still follow it.
+Settings, and `fact`, `list`, `carry` and `reset` lines, can still follow it, though `contact` and
+`due` have to be above every document that isn't commented out.
 
 A comment looks like a heading if, after its `#` signs and spaces, it begins with `client WORD:` in
 the clients file, or with `document WORD:` or `document WORD for each WORD:` in the rules. A note

@@ -87,6 +87,7 @@ type Reader {
   titles: Map<Text, Text> = Map(),
   rollovers: Map<Text, Rollover> = Map(),
   section: Section = :top,
+  has_document_line: Bool = false,  // even one that had a mistake
 }
   claim is_consistent(@topics, @documents)
   claim resets_only_client_facts(@topics, @rollovers)
@@ -133,7 +134,10 @@ fn Reader.read_comment(edit self, number: Int, comment: Str) {
 }
 
 fn Reader.read_line(edit self, number: Int, line: Str) {
-  if line.starts_with("document ") { @section = :skipped }
+  if line.starts_with("document ") {
+    @section = :skipped
+    @has_document_line = true
+  }
 
   (head, text) = source.split(line)
   words = head.words().list()
@@ -143,6 +147,9 @@ fn Reader.read_line(edit self, number: Int, line: Str) {
     ["year"] => {
       if @year is not none { fail Problem { message: "`year` is given twice" } }
       @year = source.parse_year(text)
+    }
+    ["contact" | "due"] if @has_document_line => fail Problem {
+      message: "`{head}` is the whole office's, and belongs above the documents",
     }
     ["office" | "contact" | "due"] => {
       if @settings.has(head) { fail Problem { message: "`{head}` is given twice" } }
