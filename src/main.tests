@@ -538,3 +538,10 @@ test "a deadline or a contact under one document doesn't become everyone's" with
     expect_mistake("rules:15: `{setting}` is the whole office's, and belongs above the documents")
   })
 }
+
+test "a private note after a name isn't printed" with scenarios {
+  line = each("client bo: Bo # slow payer", "employer: Acme # left in June")
+  with_ada("", "tuition: no\n{line}", () => {
+    expect_mistake("clients:4: a name can't have a # by itself: put the note on its own line")
+  })
+}
