@@ -333,3 +333,35 @@ test "an id has at most 255 characters" {
   expect parse_ann("client {"a".repeat(256)}: Ada\nowns_home: no") fails Mistakes { all }
     and all == [source.Mistake { line: 3, message: "an id has at most 255 characters" }]
 }
+
+const note_message = "a name can't have a # by itself: put the note on its own line"
+
+test "a note at the end of any line is a mistake on that line" {
+  note = each(" # slow payer", " #", "\t#\tslow", "\u{a0}#\u{a0}slow", " \u{200b}#\u{200e} slow")
+  book = rules.parse(samples.rules_text)
+  lines = samples.clients_text.lines()
+  for index, line in lines {
+    if line.is_blank() or line.starts_with("#") { continue }
+
+    var noted = lines.map(one => Text(one))
+    noted[index].add(note)
+    expect parse(noted.join("\n"), book) fails Mistakes { all } and all[0].line == index + 1
+    if line.words().get(0) is some("client" | "employer:" | "rental:") {
+      expect parse(noted.join("\n"), book) fails Mistakes { all } and all[0].message == note_message
+    }
+  }
+}
+
+test "a name is a mistake just if one of its words is a #" {
+  words: List<Text> = ["#", "Bo", "#4", "#B", "#late", "C#", "##", "(#)"]
+  parts = [each(words), each("#", "Bo"), each(words)]
+  name = parts.join(" ")
+  lines = each("client bo: {name}", "rental: {name}", "employer: {name} (carried over)")
+  found = parse("year: 2026\nclient lee: Ann\n{lines}", rules.parse(samples.rules_text)) catch e {
+    expect parts.has("#") and e.all == [source.Mistake { line: 3, message: note_message }]
+    return
+  }
+
+  names = found[0].items.values().flat_map(items => items.values()).map(item => Text(item.name()))
+  expect not parts.has("#") and (names + found[1..].map(client => client.name)) == [name]
+}

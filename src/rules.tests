@@ -303,3 +303,10 @@ test "a misplaced deadline or contact ends its document, as any setting does" {
     "9: the document above was ended by line 8: move this line directly under a document",
   ]
 }
+
+test "a text in the rules can have a # by itself" {
+  rules = parse_after_declarations("document a: Form # 1\nalways: see # 2\nstaff: Copy the # too.")
+  document = rules.documents["a"]
+  expect document.title == "Form # 1" and document.reasons[0].text == "see # 2"
+  expect document.staff_notes == ["Copy the # too."]
+}
