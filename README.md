@@ -91,6 +91,11 @@ letter or a digit, or is `No.` before a number. So `Yes Bank`, `No Other Place`,
 `Yes Communities`, or put a word before it. This rule is a guess: `NONE THIS YEAR` and `nobody` are
 still taken for names, and would reach the letter.
 
+**A `#` can't stand alone as a word in a client's, an employer's or a property's name,** as in
+`client bo: Bo # slow payer`. Put the note on its own line. `Unit #4` and `Apt #B` are names, and a
+text in the rules can have any `#`. This rule is a guess too: `Bo #late` is still taken for a name,
+and would be printed.
+
 ## At the front desk
 
 When a client walks in with answers or documents:

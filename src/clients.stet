@@ -110,6 +110,7 @@ fn Reader.add_client(edit self, id: Str, name: Str) {
   }
 
   if @drafts.has(id) { fail Problem { message: "there's already a client `{id}`" } }
+  item_names.check_for_note(name)
 
   @drafts[id] = Draft { client: Client { id, name } }
   @section = :client(id)

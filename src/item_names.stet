@@ -14,7 +14,16 @@ const mistyped_marks: List<Text> = [
   "carried over", "carriedover", "(carried", " over)", "carry over", "carryover", "last year",
 ]
 
+// Only a whole line can be a comment, so a note after a name, even a client's, would be printed.
+pub fn check_for_note(name: Str) {
+  if name.has('#') and source.visible(name).words().has("#") {
+    fail Problem { message: "a name can't have a # by itself: put the note on its own line" }
+  }
+}
+
 pub fn check(name: Str, list: Str) {
+  check_for_note(name)
+
   key = source.key(name).replace("’", "'")
   words = " {unicode.split_where(key, is_gap).filter(word => not word.is_empty()).join(" ")} "
   if mistyped_marks.any(mark => key.contains(mark) or words.contains(mark)) {
