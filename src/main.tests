@@ -545,3 +545,71 @@ test "a private note after a name isn't printed" with scenarios {
     expect_mistake("clients:4: a name can't have a # by itself: put the note on its own line")
   })
 }
+
+test "two spellings don't make two employers" with scenarios {
+  (first, second) = each(("Macy's", "Macy’s"), ("Işık Holding", "IŞIK HOLDING"), ("İpek", "ipek"))
+  with_ada("", "employer: {first}\nemployer: {second}\nreceived: w2 for {second}", () => {
+    expect_mistake("clients:4: `{second}` is listed twice")
+  })
+}
+
+test "a name is found by either spelling, and printed as its list's line has it" with scenarios {
+  lines = """
+    tuition: no
+    employer: Macy's
+    employer: Macys
+    employer: Işık Holding
+    employer: Isik Holding
+    employer: İpek
+    employer: no others
+    tips for MACY’S: yes
+    tips for Macys: no
+    tips for IŞIK HOLDING: no
+    tips for ipek: no
+    received: w2 for Macy’s
+    received: w2 for IŞIK HOLDING
+    received: w2 for ipek
+    """
+  with_ada("", lines, () => {
+    expect run_command(write_all) == CommandResult {
+      stdout: "Client  To bring  Undecided  Received  Questions\n"
+        + "ada            3          1         3          1\n",
+    }
+
+    expect read_file("packs/ada/letter.txt") is some(text)
+      and text.lines().filter_map(line => line.trim().strip_prefix("[ ] "))
+        == ["Form W-2 from Macys", "Form W-2 from Isik Holding", "Your record of tips at Macy's"]
+  })
+}
+
+test "files that come close to a slip are accepted, and their names carry as written"
+    with scenarios {
+  more_rules = """
+
+      # Ask the bursar if it's late.
+      staff: Copy the student # from it.
+    fact mortgage: Did you pay a mortgage?
+    carry employer: names
+    carry tips: yes or no
+    document form_1098: Form 1098
+      when owns_home and mortgage: you paid a mortgage
+    """
+  names = ["Yes Bank", "No Other Place", "No. 5", "Nordstrom", "NONE THIS YEAR", "Apt #B", "Macy's"]
+  with_tool(() => {
+    settings = "Tax\n  due: March 1\ncontact: 555-0142"
+    write_file("rules", tuition_rules.replace("Tax", settings) + more_rules)
+    write_file(
+      "clients",
+      "year: 2026\nclient ada: Ada #late\n"
+        + names.map(name => "  employer: {name}\n").join("")
+        + "  employer: Işık Holding\n  tips for Macy’s: yes\n  tips for IŞIK HOLDING: no\n",
+    )
+    expect run_command(start_next_year) == CommandResult {
+      stdout: "year: 2027\n\nclient ada: Ada #late\n"
+        + names.map(name => "  employer: {name} (carried over)\n").join("")
+        + "  tips for Macy's: yes (carried over)\n"
+        + "  employer: Işık Holding (carried over)\n"
+        + "  tips for Işık Holding: no (carried over)\n",
+    }
+  })
+}
