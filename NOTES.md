@@ -28,6 +28,8 @@ None.
 13. My sheets and counts are the same with `--only` as without it.
 14. (The preparer.) Redoing one client's pack never costs me the packs that I wrote for everyone.
 15. (The preparer.) A document has only the reasons and notes that I wrote directly under it.
+16. I never have two employers, or two properties, whose names differ only in capitals or the shape
+    of an apostrophe.
 
 ## Other rules that a user would notice
 
@@ -58,8 +60,8 @@ None.
   so staff edit the old line. A blank or an `unknown` isn't an answer, so one can be recorded below
   it.
 - Two documents can't have the same title, even once a client's names are filled in.
-- Names of employers and properties match whatever their capitals or invisible characters, so two
-  jobs at one employer need two names.
+- Names and titles also match whatever their invisible characters. Marks that only look like
+  README.md's three apostrophes, such as ` and ʼ, are other characters.
 - A control character or a word processor's line break is a mistake, even in a comment.
 - Each line that's left under a commented-out heading is reported, with the line of the nearest such
   comment above it. So is each reason or note below a document that something else has ended, with

@@ -96,6 +96,11 @@ still taken for names, and would reach the letter.
 text in the rules can have any `#`. This rule is a guess too: `Bo #late` is still taken for a name,
 and would be printed.
 
+**Names match whatever their capitals,** and so do titles. The apostrophes ' ‘ ’ count as one
+character, and so do the letters I, i, İ and ı. So `Macy's` and `MACY’S` can't both be on one list,
+and two jobs at one employer need two names. A fact or a `received:` line can use either spelling,
+and the sheets use the one on the list's line. `Macys` is another name, and `Isik` isn't `Işık`.
+
 ## At the front desk
 
 When a client walks in with answers or documents:

@@ -17,7 +17,7 @@ pub type Client {
   claim every subject, value in @known {
     if subject.item is :unnamed { not value }
   }
-  // No list has the same name twice, whatever its capitals or invisible characters.
+  // No list has the same name twice, whatever its capitals, apostrophes or invisible characters.
   claim every _, items in @items {
     every key, item in items { item is :named(_, name) and source.key(name) == key }
   }

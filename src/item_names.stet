@@ -24,7 +24,7 @@ pub fn check_for_note(name: Str) {
 pub fn check(name: Str, list: Str) {
   check_for_note(name)
 
-  key = source.key(name).replace("’", "'")
+  key = source.key(name)
   words = " {unicode.split_where(key, is_gap).filter(word => not word.is_empty()).join(" ")} "
   if mistyped_marks.any(mark => key.contains(mark) or words.contains(mark)) {
     fail Problem { message: "to mark this as last year's, end the line with {carried_mark}" }
@@ -59,8 +59,7 @@ pub fn check(name: Str, list: Str) {
 // `rest` follows the answer in the name's key. It's a remark unless it goes on as in `Nordstrom`,
 // `No. 5` or `Yes Bank`.
 fn is_remark(rest: Str, answer: Str, name: Str) -> Bool {
-  (_, after_accents) =
-    unicode.split_prefix_where(rest, c => unicode.category(c) is :nonspacing_mark)
+  (_, after_accents) = unicode.split_prefix_where(rest, source.is_accent)
   if begins_with(after_accents, c => not is_gap(c)) { return false }
 
   if answer == "no" and rest.strip_prefix(".") is some(number) {

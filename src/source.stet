@@ -65,8 +65,25 @@ pub fn visible(text: Str) -> Text {
   seen.words().list().join(" ")
 }
 
-// Texts with the same key read the same, apart from their capitals.
-pub fn key(text: Str) -> Text { unicode.name_key(visible(text)) }
+const dot_above: Char = '\u{307}'
+
+// Texts with the same key read the same, apart from their capitals and the shape of an apostrophe.
+// Turkish pairs I with ı and İ with i, so all four count as one letter.
+pub fn key(text: Str) -> Text {
+  folded = unicode.name_key(visible(text))
+  if not folded.chars.any(c => c is '‘' | '’' | 'ı' or c == dot_above) { return folded }
+
+  // By now İ is an i with a separate dot, which may come after another accent.
+  var plain = "", is_on_i = false
+  for c in unicode.nfd(folded.replace("‘", "'").replace("’", "'").replace("ı", "i")).chars {
+    if not is_accent(c) { is_on_i = c == 'i' }
+    if not (is_on_i and c == dot_above) { plain.push_char(c) }
+  }
+
+  unicode.nfc(plain)
+}
+
+pub fn is_accent(c: Char) -> Bool { unicode.category(c) is :nonspacing_mark }
 
 // Splits a line at its first colon.
 pub fn split(line: Str) -> (Str, Str) {
