@@ -16,7 +16,7 @@ const mistyped_marks: List<Text> = [
 
 // Only a whole line can be a comment, so a note after a name, even a client's, would be printed.
 pub fn check_for_note(name: Str) {
-  if name.has('#') and source.visible(name).words().has("#") {
+  if name.has('#') and source.plain_spelling(name).words().has("#") {
     fail Problem { message: "a name can't have a # by itself: put the note on its own line" }
   }
 }
@@ -69,7 +69,7 @@ fn is_remark(rest: Str, answer: Str, name: Str) -> Bool {
   if not rest.starts_with(" ") { return true }
 
   // The key has lost its capitals, but it has a word for each of the name's.
-  written = source.visible(name)
+  written = source.plain_spelling(name)
   next_word = written.words().list().last_items(rest.count(" "))[0]
   not begins_with(next_word, c => not is_gap(c) and (unicode.is_upper(c) or unicode.is_digit(c)))
 }

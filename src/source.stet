@@ -54,33 +54,37 @@ fn tidy(raw: Str) -> Text {
   spaced.words().list().join(" ")
 }
 
-// Invisible characters come in with pasted text. They're left out only to judge or compare a name,
-// since some scripts need them to spell one.
-pub fn visible(text: Str) -> Text {
-  var seen = ""
+// Invisible characters and curly apostrophes come in with pasted text, and Turkish pairs I with ı
+// and İ with i. This spelling is only for judging or comparing a name, and never for printing it.
+pub fn plain_spelling(text: Str) -> Text {
+  var plain = ""
   for c in text.chars {
-    if not unicode.is_default_ignorable(c) { seen.push_char(c) }
+    match c {
+      '‘' | '’' => plain.add("'")
+      'İ' => plain.add("I")
+      'ı' => plain.add("i")
+      else => if not unicode.is_default_ignorable(c) { plain.push_char(c) }
+    }
   }
 
-  seen.words().list().join(" ")
+  plain.words().list().join(" ")
 }
 
 const dot_above: Char = '\u{307}'
 
-// Texts with the same key read the same, apart from their capitals and the shape of an apostrophe.
-// Turkish pairs I with ı and İ with i, so all four count as one letter.
+// Texts with the same key have the same plain spelling, apart from their capitals.
 pub fn key(text: Str) -> Text {
-  folded = unicode.name_key(visible(text))
-  if not folded.chars.any(c => c is '‘' | '’' | 'ı' or c == dot_above) { return folded }
+  folded = unicode.name_key(plain_spelling(text))
+  if not folded.chars.any(c => c == dot_above) { return folded }
 
-  // By now İ is an i with a separate dot, which may come after another accent.
-  var plain = "", is_on_i = false
-  for c in unicode.nfd(folded.replace("‘", "'").replace("’", "'").replace("ı", "i")).chars {
+  // İ can also be written as an I and a separate dot, which may come after another accent.
+  var undotted = "", is_on_i = false
+  for c in unicode.nfd(folded).chars {
     if not is_accent(c) { is_on_i = c == 'i' }
-    if not (is_on_i and c == dot_above) { plain.push_char(c) }
+    if not (is_on_i and c == dot_above) { undotted.push_char(c) }
   }
 
-  unicode.nfc(plain)
+  unicode.nfc(undotted)
 }
 
 pub fn is_accent(c: Char) -> Bool { unicode.category(c) is :nonspacing_mark }
