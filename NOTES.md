@@ -71,8 +71,8 @@ None.
   Any other text on a list's line is taken for a name, unless a rule in README.md refuses it.
 - A name that begins with two answers has to pass for each, so `No Other Place` is a name, and
   `No other Place` and `No Other place` are mistakes. Anything but a letter or a digit ends an
-  answer's last word, as in `No-Frills`. `No.` before a number can be in any capitals, with or without
-  a space.
+  answer's last word, as in `No-Frills`. `No.` before a number can be in any capitals, with or
+  without a space.
 - A client's id, which names their folder, has only lower-case letters, digits, _ and -, and at most
   255 of them.
 - Only the first document that's too tangled is reported, at its line in the rules file. A paper

@@ -83,13 +83,13 @@ for a wrong option, an unknown id or an unreadable file, and 3 if the output cou
 ### What can be a name
 
 **An employer's or a property's name can't begin with an answer,** as `none — she retired` and
-`yes: Acme` do. The answers are yes, no, none, no other, no others, no more, n/a, unknown, not known,
-not sure, unsure, don't know and TBD. They count as whole words, in any capitals and after any
-punctuation. Such a name is allowed only if the answer is followed by a space and then a capital
-letter or a digit, or is `No.` before a number. So `Yes Bank`, `No Other Place`, `No. 5` and
+`yes: Acme` do. The answers are yes, no, none, no other, no others, no more, n/a, unknown,
+not known, not sure, unsure, don't know and TBD. They count as whole words, in any capitals and
+after any punctuation. Such a name is allowed only if the answer is followed by a space and then a
+capital letter or a digit, or is `No.` before a number. So `Yes Bank`, `No Other Place`, `No. 5` and
 `Nordstrom` are names. For a real name that's refused, such as `Yes! Communities`, write
-`Yes Communities`, or put a word before it. This rule is a guess: `NONE THIS YEAR` and `nobody` are
-still taken for names, and would reach the letter.
+`Yes Communities`, or put a word before it. No name can have "no others" anywhere in it. This rule
+is a guess: `NONE THIS YEAR` and `nobody` are still taken for names, and would reach the letter.
 
 **A `#` can't stand alone as a word in a client's, an employer's or a property's name,** as in
 `client bo: Bo # slow payer`. Put the note on its own line. `Unit #4` and `Apt #B` are names, and a
@@ -261,8 +261,9 @@ These are only tested:
 - **Reading the two files,** including that a line that makes no sense, or whose heading is
   commented out, stops the run. All that's proved is that the result is well formed: a reason uses
   only declared facts, of the client or of its own list, and no list has a name twice. Which
-  spellings count as the same name is only tested. So are telling a name from a mistyped answer, and
-  that no two of a client's papers share a title.
+  spellings count as the same name is only tested. So are telling a name from a mistyped answer or a
+  note, that a document has only the lines directly under it, where `due` and `contact` may stand,
+  and that no two of a client's papers share a title.
 - **Putting a run together:** that it uses the rules and the clients that it read, that every client
   gets their own sheets and a summary row with the right counts, and which exit code a failure has.
 - **When a run gives up.** The proofs would allow giving up on any document or any `unless`. It's
