@@ -365,3 +365,32 @@ test "a name is a mistake just if one of its words is a #" {
   names = found[0].items.values().flat_map(items => items.values()).map(item => Text(item.name()))
   expect not parts.has("#") and (names + found[1..].map(client => client.name)) == [name]
 }
+
+test "a name that breaks several rules gets the message of the first" {
+  (name, start) = each(
+    ("none # for each one last year", "a name can't have a # by itself"),
+    ("none for each one last year", "to mark this as last year's"),
+    ("none (carry-over)", "to mark this as last year's"),
+    ("none for each one, no others", "write the rental's own name"),
+    ("Yes!", "name each one on a line of its own"),
+    ("yes, no others", "write a name, none, no others or unknown"),
+    ("no more", "write a name, none, no others or unknown"),
+    ("No more Fears", "this begins like an answer"),
+  )
+  expect parse_ann("rental: No More Tears\nrental: No.5\nrental: {name}") fails Mistakes { all }
+    and all is [one]
+    and one.line == 5
+    and one.message.starts_with(start)
+}
+
+test "a `client` line with a mistake takes the lines under it, even if it has no colon" {
+  heading = each("client bo", "client : Bo", "client bo lee: Bo")
+  expect parse_ann("{heading}\nowns_home: maybe") fails Mistakes { all: [one] } and one.line == 3
+  expect parse_ann("client: Bo\nowns_home: maybe") fails Mistakes { all } and all.size == 2
+}
+
+test "a `for` just before the colon isn't taken to name an item" {
+  expect parse_ann("client for : Ann: Lee") succeeds
+  expect parse_ann("sold for{each("", " ")}: yes") fails Mistakes { all }
+    and all[0].message == "the rules have no fact or list `sold for`"
+}

@@ -613,3 +613,56 @@ test "files that come close to a slip are accepted, and their names carry as wri
     }
   })
 }
+
+// A line that's added to these rules is line 11.
+const family_rules = """
+  year: 2026
+  office: Harbor Street Tax
+  fact married: Were you married?
+  fact kids: Did any children live with you?
+  list employer: Who did you work for?
+  document births: Birth certificates
+    when married and kids: you file jointly
+    when not married and kids: you head a household
+  document w2 for each employer: Form W-2 from \{employer}
+    always: you had wages
+
+  """
+
+test "a clients file from a word processor is read like any other" with scenarios {
+  with_tool(() => {
+    write_file("rules", family_rules)
+    write_file(
+      "clients",
+      "\u{feff}year: 2026\r\nclient ada: Ada\r\n\tkids:\r\n\tkids: Yes\r\n\temployer: None.\r\n"
+        + "client bo: Bo\r\n  employer:\u{a0}Acme   Corp\r\n  received: w2 for ACME CORP\r\n",
+    )
+    expect run_command(write_all) == CommandResult {
+      stdout: "Client  To bring  Undecided  Received  Questions\n"
+        + "ada            1          0         0          0\n"
+        + "bo             0          2         1          2\n",
+    }
+  })
+}
+
+test "a condition can be nested 199 deep, and no deeper" with scenarios {
+  (opening, closing) = each(("not ", ""), ("(", ")"))
+  depth = each(199, 200)
+  with_tool(() => {
+    condition = "{opening.repeat(depth)}married{closing.repeat(depth)}"
+    write_file("rules", family_rules + "document status: Proof of status\n  when {condition}: why")
+    married = if opening == "(" { "yes" } else { "no" }
+    write_file(
+      "clients",
+      "year: 2026\nclient ada: Ada\nmarried: {married}\nkids: no\nemployer: none",
+    )
+    if depth == 200 {
+      return expect_mistake("rules:12: this condition is nested too deeply")
+    }
+
+    expect run_command("rules clients") == CommandResult {
+      stdout: "Client  To bring  Undecided  Received  Questions\n"
+        + "ada            1          0         0          0\n",
+    }
+  })
+}

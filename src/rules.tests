@@ -310,3 +310,22 @@ test "a text in the rules can have a # by itself" {
   expect document.title == "Form # 1" and document.reasons[0].text == "see # 2"
   expect document.staff_notes == ["Copy the # too."]
 }
+
+test "a `document` line with a mistake takes the lines under it, even if it has no colon" {
+  heading = each("document a", "document : A", "document a b: A")
+  expect mistakes_in("{heading}\nwhen nonsense: why\ndue: May 1")[1..]
+    == ["9: `due` is the whole office's, and belongs above the documents"]
+}
+
+test "a line that makes no sense ends a document only if it begins as a declaration does" {
+  (line, ends) = each(
+    ("fact a b: Q?", true),
+    ("list: Q?", true),
+    ("carry: yes", true),
+    ("reset a b: no", true),
+    ("fact blind", false),
+    ("due date: May 1", false),
+    ("document: B", false),
+  )
+  expect mistakes_in("document a: A\n{line}\nalways: why").size == if ends { 2 } else { 1 }
+}
