@@ -3,6 +3,7 @@ import ./item_names { carried_mark }
 import ./logic { Item, Known, Subject }
 import ./rules { Rules, Topic }
 import ./source { Mistakes, Problem }
+import ./spelling
 
 pub type Client {
   pub id: Text,
@@ -19,7 +20,7 @@ pub type Client {
   }
   // No list has the same name twice, whatever its capitals, apostrophes or invisible characters.
   claim every _, items in @items {
-    every key, item in items { item is :named(_, name) and source.key(name) == key }
+    every key, item in items { item is :named(_, name) and spelling.key(name) == key }
   }
   // Each one that's named is one that the client has.
   claim every list, items in @items {
@@ -162,7 +163,7 @@ fn Draft.add_fact(edit self, head: Str, text: Str, topic: Topic) {
 fn Draft.add_to_list(edit self, list: Str, text: Str, book: Rules) {
   (name, is_carried) = without_mark(text)
   others = Subject { topic: list, item: :unnamed }
-  match source.key(name).trim_suffix(".") {
+  match spelling.key(name).trim_suffix(".") {
     "unknown" | "" => @state(others, none, is_carried)
     "no others" | "no other" => @state(others, false, is_carried)
     "none" | "no" => {
@@ -182,7 +183,7 @@ fn Draft.add_to_list(edit self, list: Str, text: Str, book: Rules) {
 }
 
 fn Draft.add_item(edit self, list: Str, name: Str, is_carried: Bool) {
-  key = source.key(name)
+  key = spelling.key(name)
   items = @client.items.get_or_insert(list, Map())
   if items.has(key) { fail Problem { message: "`{name}` is listed twice" } }
 
@@ -198,7 +199,7 @@ fn Draft.add_titles(edit self, list: Str, item_name: Str, book: Rules) {
     if document.list != list { continue }
 
     title = document.title.replace(rules.blank(list), item_name)
-    key = source.key(title)
+    key = spelling.key(title)
     if (book.titles.get(key) else @titles.get(key)) is some(other) {
       fail Problem {
         message: "`{other}` and `{name}` would both be called `{title}`: reword one in the rules",
@@ -239,7 +240,7 @@ fn Draft.find_item(self, name: Str, list: Text?, item_name: Str?) -> Item {
   }
 
   wanted = item_name else fail Problem { message: "say which {owner}, as `{name} for NAME`" }
-  if @client.items.get(owner) is some(items) and items.get(source.key(wanted)) is some(item) {
+  if @client.items.get(owner) is some(items) and items.get(spelling.key(wanted)) is some(item) {
     return item
   }
 

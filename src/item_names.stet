@@ -2,6 +2,7 @@
 // mistyped on a list's line would be printed as a name, unless it's refused here.
 import unicode
 import ./source { Problem }
+import ./spelling
 
 pub const carried_mark = "(carried over)"
 
@@ -16,7 +17,7 @@ const mistyped_marks: List<Text> = [
 
 // Only a whole line can be a comment, so a note after a name, even a client's, would be printed.
 pub fn check_for_note(name: Str) {
-  if name.has('#') and source.plain_spelling(name).words().has("#") {
+  if name.has('#') and spelling.plain(name).words().has("#") {
     fail Problem { message: "a name can't have a # by itself: put the note on its own line" }
   }
 }
@@ -24,7 +25,7 @@ pub fn check_for_note(name: Str) {
 pub fn check(name: Str, list: Str) {
   check_for_note(name)
 
-  key = source.key(name)
+  key = spelling.key(name)
   words = " {unicode.split_where(key, is_gap).filter(word => not word.is_empty()).join(" ")} "
   if mistyped_marks.any(mark => key.contains(mark) or words.contains(mark)) {
     fail Problem { message: "to mark this as last year's, end the line with {carried_mark}" }
@@ -59,7 +60,7 @@ pub fn check(name: Str, list: Str) {
 // `rest` follows the answer in the name's key. It's a remark unless it goes on as in `Nordstrom`,
 // `No. 5` or `Yes Bank`.
 fn is_remark(rest: Str, answer: Str, name: Str) -> Bool {
-  (_, after_accents) = unicode.split_prefix_where(rest, source.is_accent)
+  (_, after_accents) = unicode.split_prefix_where(rest, spelling.is_accent)
   if begins_with(after_accents, c => not is_gap(c)) { return false }
 
   if answer == "no" and rest.strip_prefix(".") is some(number) {
@@ -69,7 +70,7 @@ fn is_remark(rest: Str, answer: Str, name: Str) -> Bool {
   if not rest.starts_with(" ") { return true }
 
   // The key has lost its capitals, but it has a word for each of the name's.
-  written = source.plain_spelling(name)
+  written = spelling.plain(name)
   next_word = written.words().list().last_items(rest.count(" "))[0]
   not begins_with(next_word, c => not is_gap(c) and (unicode.is_upper(c) or unicode.is_digit(c)))
 }

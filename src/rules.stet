@@ -2,6 +2,7 @@
 import ./conditions
 import ./logic { Formula, Subject, mentions }
 import ./source { Mistake, Mistakes, Problem, Year }
+import ./spelling
 
 pub type Rules {
   pub year: Year,
@@ -258,11 +259,11 @@ fn Reader.add_document(edit self, line: Int, name: Str, list: Text?, text: Str) 
     fail Problem { message: "put {blank(owner)} in the title, so that a client can tell which" }
   }
 
-  if @titles.get(source.key(title)) is some(other) {
+  if @titles.get(spelling.key(title)) is some(other) {
     fail Problem { message: "`{other}` has the same title: put all of the reasons under it" }
   }
 
-  @titles[source.key(title)] = name
+  @titles[spelling.key(title)] = name
   @documents[name] = Document { title, list, line }
   @section = :document(name)
 }

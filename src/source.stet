@@ -1,5 +1,4 @@
 // What the rules file and the clients file have in common: lines of the form `head: text`.
-import unicode
 
 // What's wrong with the line that's being read.
 pub data Problem { message: Text }
@@ -53,41 +52,6 @@ fn tidy(raw: Str) -> Text {
 
   spaced.words().list().join(" ")
 }
-
-// Invisible characters and curly apostrophes come in with pasted text, and Turkish pairs I with ı
-// and İ with i. This spelling is only for judging or comparing a name, and never for printing it.
-pub fn plain_spelling(text: Str) -> Text {
-  var plain = ""
-  for c in text.chars {
-    match c {
-      '‘' | '’' => plain.add("'")
-      'İ' => plain.add("I")
-      'ı' => plain.add("i")
-      else => if not unicode.is_default_ignorable(c) { plain.push_char(c) }
-    }
-  }
-
-  plain.words().list().join(" ")
-}
-
-const dot_above: Char = '\u{307}'
-
-// Texts with the same key have the same plain spelling, apart from their capitals.
-pub fn key(text: Str) -> Text {
-  folded = unicode.name_key(plain_spelling(text))
-  if not folded.chars.any(c => c == dot_above) { return folded }
-
-  // İ can also be written as an I and a separate dot, which may come after another accent.
-  var undotted = "", is_on_i = false
-  for c in unicode.nfd(folded).chars {
-    if not is_accent(c) { is_on_i = c == 'i' }
-    if not (is_on_i and c == dot_above) { undotted.push_char(c) }
-  }
-
-  unicode.nfc(undotted)
-}
-
-pub fn is_accent(c: Char) -> Bool { unicode.category(c) is :nonspacing_mark }
 
 // Splits a line at its first colon.
 pub fn split(line: Str) -> (Str, Str) {

@@ -1,5 +1,4 @@
 // Checks which spellings are the same name, wherever names or titles are compared.
-import unicode
 import ./clients
 import ./rules
 import ./source { Mistakes }
@@ -63,7 +62,7 @@ test "a name is the same in capitals and in lower case, in any script" {
     if not unicode.is_upper(c) and not unicode.is_lower(c) { continue }
 
     name = "x{c}{c}"
-    expect source.key(unicode.upper(name)) == source.key(name)
-    expect source.key(unicode.lower(name)) == source.key(name)
+    expect key(unicode.upper(name)) == key(name)
+    expect key(unicode.lower(name)) == key(name)
   }
 }
