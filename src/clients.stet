@@ -1,6 +1,7 @@
 // What the preparer knows about each client, checked against the rules.
-import ./item_names { carried_mark }
+import ./client_lines { carried_mark, without_mark }
 import ./logic { Item, Known, Subject }
+import ./names
 import ./rules { Rules, Topic }
 import ./source { Mistakes, Problem }
 import ./spelling
@@ -111,7 +112,7 @@ fn Reader.add_client(edit self, id: Str, name: Str) {
   }
 
   if @drafts.has(id) { fail Problem { message: "there's already a client `{id}`" } }
-  item_names.check_for_note(name)
+  names.check_client(name)
 
   @drafts[id] = Draft { client: Client { id, name } }
   @section = :client(id)
@@ -163,7 +164,8 @@ fn Draft.add_fact(edit self, head: Str, text: Str, topic: Topic) {
 fn Draft.add_to_list(edit self, list: Str, text: Str, book: Rules) {
   (name, is_carried) = without_mark(text)
   others = Subject { topic: list, item: :unnamed }
-  match spelling.key(name).trim_suffix(".") {
+  key = spelling.key(name)
+  match key.trim_suffix(".") {
     "unknown" | "" => @state(others, none, is_carried)
     "no others" | "no other" => @state(others, false, is_carried)
     "none" | "no" => {
@@ -171,8 +173,8 @@ fn Draft.add_to_list(edit self, list: Str, text: Str, book: Rules) {
       @empty_lists.add(list)
     }
     else => {
-      item_names.check(name, list)
-      @add_item(list, name, is_carried)
+      names.check_item(name, key, list)
+      @add_item(list, name, key, is_carried)
       @add_titles(list, name, book)
     }
   }
@@ -182,8 +184,9 @@ fn Draft.add_to_list(edit self, list: Str, text: Str, book: Rules) {
   }
 }
 
-fn Draft.add_item(edit self, list: Str, name: Str, is_carried: Bool) {
-  key = spelling.key(name)
+fn Draft.add_item(edit self, list: Str, name: Str, key: Text, is_carried: Bool) {
+  proved require key == spelling.key(name)
+
   items = @client.items.get_or_insert(list, Map())
   if items.has(key) { fail Problem { message: "`{name}` is listed twice" } }
 
@@ -245,9 +248,4 @@ fn Draft.find_item(self, name: Str, list: Text?, item_name: Str?) -> Item {
   }
 
   fail Problem { message: "there's no `{owner}: {wanted}` above, for this client" }
-}
-
-fn without_mark(text: Str) -> (Str, Bool) {
-  if not text.lower_ascii().ends_with(carried_mark) { return (text, false) }
-  (text[..text.size - carried_mark.size].trim(), true)
 }

@@ -1,7 +1,7 @@
 // Works out what each client starts next year with, and writes that as a clients file.
+import ./client_lines { carried_mark }
 import ./clients { Client }
 import ./diagram { Steps }
-import ./item_names { carried_mark }
 import ./logic { Item, Subject, Verdict, World }
 import ./meaning { is_in, is_met }
 import ./requests
