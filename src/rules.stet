@@ -1,6 +1,7 @@
 // The preparer's rules: what can be asked about a client, and which documents follow from it.
 import ./conditions
 import ./logic { Formula, Subject, mentions }
+import ./rule_lines { Declaration, Line }
 import ./source { Mistake, Mistakes, Problem, Year }
 import ./spelling
 
@@ -87,19 +88,23 @@ type Reader {
   documents: Map<Text, Document> = Map(),
   titles: Map<Text, Text> = Map(),
   rollovers: Map<Text, Rollover> = Map(),
-  section: Section = :top,
-  has_document_line: Bool = false,  // even one that had a mistake
+  section: Section = :top(none),
 }
   claim is_consistent(@topics, @documents)
   claim resets_only_client_facts(@topics, @rollovers)
 
-// The lines under a `document` line that had a mistake are skipped, as they'd only repeat it.
-type Section = top | document(Text) | skipped | ended(line: Int) | commented_out(line: Int)
+// Where the reader stands.
+type Section =
+  | top(comment_line: Int?)  // above every `document` line, though one may be commented out
+  | document(Text)
+  | skipped           // under a heading with a mistake, which its lines would only repeat
+  | ended(line: Int)  // by a declaration
+  | commented_out(line: Int)
 
 pub fn parse(text: Str) -> Rules fails Mistakes {
   var reader = Reader {}
   var mistakes = source.each_line(text, (number, line) => match line {
-    :plain(written) => reader.read_line(number, written)
+    :plain(written) => reader.read_line(number, rule_lines.classify(written))
     :comment(written) => reader.read_comment(number, written)
   })
 
@@ -128,60 +133,53 @@ pub fn parse(text: Str) -> Rules fails Mistakes {
 
 // A comment that looks like a `document` line ends the document above, which mustn't get its lines.
 fn Reader.read_comment(edit self, number: Int, comment: Str) {
-  (head, some(_)) = comment.cut(':') else return
-  if head.words().list() is ["document", _] | ["document", _, "for", "each", _] {
-    @section = :commented_out(number)
+  if rule_lines.classify(comment).kind is :heading(_, _) {
+    @section = if @section is :top(_) { :top(number) } else { :commented_out(number) }
   }
 }
 
-fn Reader.read_line(edit self, number: Int, line: Str) {
-  if line.starts_with("document ") {
-    @section = :skipped
-    @has_document_line = true
+// A line ends the document above it before it's checked, so it does that even if it's refused.
+fn Reader.read_line(edit self, number: Int, line: Line) {
+  match line.kind {
+    :heading(name, list) => {
+      @section = :skipped
+      @add_document(number, name, list, line.text)
+      @section = :document(name)
+    }
+    :broken_heading(problem) => {
+      @section = :skipped
+      fail problem
+    }
+    // A reason or a note under a declaration would seem to be about it, and not about any document.
+    :declaration(declaration) => {
+      if @section is :document(_) | :skipped { @section = :ended(number) }
+      @declare(number, declaration, line.text)
+    }
+    :reason(list, condition) => @add_reason(list, condition, line.text)
+    :staff_note => @add_staff_note(line.text)
+    :broken(problem) => fail problem
   }
+}
 
-  (head, text) = source.split(line)
-  words = head.words().list()
-  if ends_document(words) and @section is :document(_) | :skipped { @section = :ended(number) }
-
-  match words {
-    ["year"] => {
+fn Reader.declare(edit self, line: Int, declaration: Declaration, text: Str) {
+  match declaration {
+    :year => {
       if @year is not none { fail Problem { message: "`year` is given twice" } }
       @year = source.parse_year(text)
     }
-    ["contact" | "due"] if @has_document_line => fail Problem {
-      message: "`{head}` is the whole office's, and belongs above the documents",
-    }
-    ["office" | "contact" | "due"] => {
-      if @settings.has(head) { fail Problem { message: "`{head}` is given twice" } }
-      @settings[head] = @wording(text, "the {head}", none)
-    }
-    ["list", name] => @add_topic(name, :list, text)
-    ["fact", name] => @add_topic(name, :client_fact, text)
-    ["fact", name, "for", "each", list] => @add_topic(name, :item_fact(list), text)
-    ["carry", name] => @add_carry(number, name, none, text)
-    ["carry", name, "unless", ..] => @add_carry(number, name, words[3..].join(" "), text)
-    ["carry", ..] => fail Problem { message: "write `carry NAME` or `carry NAME unless CONDITION`" }
-    ["reset", name] => @add_reset(number, name, text)
-    ["reset", ..] => fail Problem { message: "write `reset NAME`, which takes no `unless`" }
-    ["document", name] => @add_document(number, name, none, text)
-    ["document", name, "for", "each", list] => @add_document(number, name, list, text)
-    ["always"] => @add_reason(none, none, text)
-    ["when", ..] => @add_reason(none, words[1..].join(" "), text)
-    ["for", "each", list] => @add_reason(list, none, text)
-    ["for", "each", list, "when", ..] => @add_reason(list, words[4..].join(" "), text)
-    ["staff"] => {
-      name = @current_document() else return
-      note = @wording(text, "a note", @documents[name].list)
-      @documents[name].staff_notes.push(note)
-    }
-    else => fail Problem { message: "`{head}` isn't a setting, list, fact, document or reason" }
-  }
-}
+    :setting(name, belongs_above_documents) => {
+      if belongs_above_documents and @section is not :top(_) {
+        fail Problem { message: "`{name}` is the whole office's, and belongs above the documents" }
+      }
 
-// A reason or a note under one of these would seem to be about it, and not about any document.
-fn ends_document(words: [Str]) -> Bool {
-  words is ["year" | "office" | "contact" | "due"] | ["fact" | "list" | "carry" | "reset", ..]
+      if @settings.has(name) { fail Problem { message: "`{name}` is given twice" } }
+      @settings[name] = @wording(text, "the {name}", none)
+    }
+    :topic(name, kind) => @add_topic(name, kind, text)
+    :carry(name, unless) => @add_carry(line, name, unless, text)
+    :reset(name) => @add_reset(line, name, text)
+    :broken(problem) => fail problem
+  }
 }
 
 fn Reader.add_topic(edit self, name: Str, kind: TopicKind, text: Str) {
@@ -265,7 +263,6 @@ fn Reader.add_document(edit self, line: Int, name: Str, list: Text?, text: Str) 
 
   @titles[spelling.key(title)] = name
   @documents[name] = Document { title, list, line }
-  @section = :document(name)
 }
 
 fn Reader.add_reason(edit self, own_list: Text?, condition_text: Text?, text: Str) {
@@ -288,6 +285,12 @@ fn Reader.add_reason(edit self, own_list: Text?, condition_text: Text?, text: St
   @documents[name].reasons.push(reason)
 }
 
+fn Reader.add_staff_note(edit self, text: Str) {
+  name = @current_document() else return
+  note = @wording(text, "a note", @documents[name].list)
+  @documents[name].staff_notes.push(note)
+}
+
 fn Reader.current_document(self) -> Text? {
   match @section {
     :document(name) => name
@@ -296,8 +299,8 @@ fn Reader.current_document(self) -> Text? {
       message: "the document above was ended by line {line}: "
         + "move this line directly under a document",
     }
-    :commented_out(comment_line) => fail source.stray_line(comment_line)
-    :top => fail Problem { message: "this line belongs under a `document` line" }
+    :commented_out(line) | :top(some(line)) => fail source.stray_line(line)
+    :top(none) => fail Problem { message: "this line belongs under a `document` line" }
   }
 }
 
