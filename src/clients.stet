@@ -1,8 +1,8 @@
 // What the preparer knows about each client, checked against the rules.
-import ./client_lines { carried_mark, without_mark }
+import ./client_lines { Entry, Line, Reference, carried_mark, without_mark }
 import ./logic { Item, Known, Subject }
 import ./names
-import ./rules { Rules, Topic }
+import ./rules { Rules }
 import ./source { Mistakes, Problem }
 import ./spelling
 
@@ -35,15 +35,6 @@ pub fn Client.named_items(self, list: Str) -> List<Item> {
   if @items.get(list) is some(items) { items.values() } else { [] }
 }
 
-// How the clients file refers to a fact or a paper.
-pub fn reference(name: Str, item: Item) -> Text {
-  match item {
-    :client => name
-    :named(_, item_name) => "{name} for {item_name}"
-    :unnamed => "{name} for NAME"
-  }
-}
-
 // An id names the client's folder, so it has no capitals, which some disks ignore.
 const id_letters = ascii_set("abcdefghijklmnopqrstuvwxyz0123456789_-")
 const max_id_size = 255  // Disks allow no longer name.
@@ -62,7 +53,7 @@ type Draft {
 pub fn parse(text: Str, book: Rules) -> List<Client> fails Mistakes {
   var reader = Reader {}
   mistakes = source.each_line(text, (number, line) => match line {
-    :plain(written) => reader.read_line(written, book)
+    :plain(written) => reader.read_line(client_lines.classify(written), book)
     :comment(written) => reader.read_comment(number, written)
   })
 
@@ -74,16 +65,13 @@ pub fn parse(text: Str, book: Rules) -> List<Client> fails Mistakes {
 
 // A comment that looks like a `client` line ends the client above, who mustn't get its lines.
 fn Reader.read_comment(edit self, number: Int, comment: Str) {
-  (head, some(_)) = comment.cut(':') else return
-  if head.words().list() is ["client", _] { @section = :commented_out(number) }
+  if client_lines.classify(comment) is :heading(_, _) { @section = :commented_out(number) }
 }
 
-fn Reader.read_line(edit self, line: Str, book: Rules) {
-  if line.starts_with("client ") { @section = :skipped }
-
-  (head, text) = source.split(line)
-  match head.words().list() {
-    ["year"] => {
+// A heading ends the client above it before it's checked, so it does that even if it's refused.
+fn Reader.read_line(edit self, line: Line, book: Rules) {
+  match line {
+    :year(text) => {
       // Otherwise last year's file would pass off its facts and received papers as this year's.
       if source.parse_year(text) != book.year {
         fail Problem { message: "these clients are for {text}, but the rules are for {book.year}" }
@@ -91,14 +79,22 @@ fn Reader.read_line(edit self, line: Str, book: Rules) {
 
       @has_year = true
     }
-    ["client", id] => @add_client(id, source.required(text, "the client's name"))
-    ["client", ..] => fail Problem { message: "write a one-word id, as in `client lee: Ann Lee`" }
-    else => match @section {
-      :client(id) => @drafts[id].read_line(line, book)
+    :heading(id, name) => {
+      @section = :skipped
+      @add_client(id, source.required(name, "the client's name"))
+      @section = :client(id)
+    }
+    :broken_heading(problem) => {
+      @section = :skipped
+      fail problem
+    }
+    :entry(entry) => match @section {
+      :client(id) => @drafts[id].add_entry(entry, book)
       :skipped => {}
       :commented_out(comment_line) => fail source.stray_line(comment_line)
       :top => fail Problem { message: "this line belongs under a `client` line" }
     }
+    :broken(problem) => fail problem
   }
 }
 
@@ -115,39 +111,27 @@ fn Reader.add_client(edit self, id: Str, name: Str) {
   names.check_client(name)
 
   @drafts[id] = Draft { client: Client { id, name } }
-  @section = :client(id)
 }
 
-fn Draft.read_line(edit self, line: Str, book: Rules) {
-  (head, text) = split_answer(line)
-  if head == "received" {
-    return @add_received(source.required(text, "a document"), book)
-  }
-
-  (name, _) = head.cut_text(" for ")
-  topic = book.topics.get(name)
-    else fail Problem { message: "the rules have no fact or list `{name}`" }
-  if topic.kind is :list {
-    if head != name { fail Problem { message: "write `{name}: NAME`" } }
-    @add_to_list(name, text, book)
-  } else {
-    @add_fact(head, text, topic)
+fn Draft.add_entry(edit self, entry: Entry, book: Rules) {
+  match entry {
+    :answer(about, text) => @add_answer(about, text, book)
+    :received(paper) => @add_received(paper, book)
   }
 }
 
-// An item's name may have a colon anywhere in it, and an answer about that item can't.
-fn split_answer(line: Str) -> (Str, Str) {
-  if line.cut_text(" for ") is (topic, some(_))
-      and not topic.has(':')
-      and line.cut_last(':') is (head, some(answer)) {
-    return (head.trim(), answer.trim())
+fn Draft.add_answer(edit self, about: Reference, text: Str, book: Rules) {
+  topic = book.topics.get(about.name)
+    else fail Problem { message: "the rules have no fact or list `{about.name}`" }
+  match topic.kind {
+    :client_fact => @add_fact(about, none, text)
+    :item_fact(list) => @add_fact(about, list, text)
+    :list if about.item_name is none => @add_to_list(about.name, text, book)
+    :list => fail Problem { message: "write `{about.name}: NAME`" }
   }
-
-  source.split(line)
 }
 
-fn Draft.add_fact(edit self, head: Str, text: Str, topic: Topic) {
-  (name, item_name) = head.cut_text(" for ")
+fn Draft.add_fact(edit self, fact: Reference, list: Text?, text: Str) {
   (answer, is_carried) = without_mark(text)
   value: Bool? = match answer.lower_ascii() {
     "yes" => true
@@ -156,9 +140,8 @@ fn Draft.add_fact(edit self, head: Str, text: Str, topic: Topic) {
     else => fail Problem { message: "write yes, no or unknown, and perhaps {carried_mark}" }
   }
 
-  list: Text? = if topic.kind is :item_fact(owner) { owner } else { none }
-  item = @find_item(name, list, item_name)
-  @state(Subject { topic: name, item }, value, is_carried)
+  item = @find_item(fact, list)
+  @state(Subject { topic: fact.name, item }, value, is_carried)
 }
 
 fn Draft.add_to_list(edit self, list: Str, text: Str, book: Rules) {
@@ -213,11 +196,11 @@ fn Draft.add_titles(edit self, list: Str, item_name: Str, book: Rules) {
   }
 }
 
-fn Draft.add_received(edit self, text: Str, book: Rules) {
-  (name, item_name) = text.cut_text(" for ")
+fn Draft.add_received(edit self, paper: Reference, book: Rules) {
+  name = source.required(paper.name, "a document")
   document = book.documents.get(name)
     else fail Problem { message: "the rules have no document `{name}`" }
-  item = @find_item(name, document.list, item_name)
+  item = @find_item(paper, document.list)
   @client.received.add(Paper { document: name, item })
 }
 
@@ -235,8 +218,9 @@ fn Draft.state(edit self, subject: Subject, value: Bool?, is_carried: Bool) {
   }
 }
 
-// Returns what the fact or document `name` is about. `list` is the one that it's declared for.
-fn Draft.find_item(self, name: Str, list: Text?, item_name: Str?) -> Item {
+// Returns what a fact or a document is about. `list` is the one that it's declared for.
+fn Draft.find_item(self, about: Reference, list: Text?) -> Item {
+  Reference { name, item_name } = about
   owner = list else {
     if item_name is none { return :client }
     fail Problem { message: "`{name}` takes no `for`, as a client has just one" }

@@ -6,6 +6,7 @@ import ./pages { Block, Detail, Page }
 import ./questionnaire { Question }
 import ./rules { Rules }
 import ./wording
+import ./client_lines
 
 pub fn page(pack: Pack, book: Rules, client: Client) -> Page {
   proved require pack.can_be_worded(book)
@@ -66,7 +67,7 @@ fn handling(entry: Entry, book: Rules, client: Client) -> List<Detail> {
     Detail.prose("Note: {wording.fill(note, document.list, paper.item, client)}")
   })
 
-  notes + [record("received: {clients.reference(paper.document, paper.item)}")]
+  notes + [record("received: {client_lines.reference(paper.document, paper.item)}")]
 }
 
 fn record(line: Str) -> Detail { :to_copy("Record: {line}") }
@@ -79,7 +80,7 @@ fn depends_on(subjects: Set<Subject>, questions: Map<Subject, Question>) -> Text
 fn answer_line(subject: Subject, book: Rules) -> Text {
   topic = subject.topic
   if book.topics[topic].kind is not :list {
-    return "{clients.reference(topic, subject.item)}: yes (or no)"
+    return "{client_lines.reference(topic, subject.item)}: yes (or no)"
   }
 
   "{topic}: NAME for each one, and then {topic}: no others"

@@ -270,5 +270,5 @@ fn Line.written(self) -> Text {
 }
 
 fn statement(subject: Subject, value: Bool) -> Text {
-  "{clients.reference(subject.topic, subject.item)}: {if value { "yes" } else { "no" }}"
+  "{client_lines.reference(subject.topic, subject.item)}: {if value { "yes" } else { "no" }}"
 }
