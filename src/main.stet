@@ -110,7 +110,7 @@ fn print_next_year(rules_file: cli.File, book: Rules, everyone: [Client]) {
   for client in everyone {
     lines = next_year.plan(book, client) catch tangled {
       fail Failure.mistakes([
-        "{rules_file}:{tangled.line}: this `unless` is too tangled to work out for client "
+        "{rules_file}:{tangled.rule}: this `unless` is too tangled to work out for client "
           + "`{client.id}`: use fewer facts in it, or record more of that client's",
       ])
     }
@@ -161,9 +161,9 @@ fn run(options: Options) {
   var sheets = List<Sheet>()
   for client in choose(everyone, options.only, options.clients) {
     pack = packs.plan(book, client) catch tangled {
-      line = book.documents[tangled.document].line
+      line = book.documents[tangled.rule].line
       fail Failure.mistakes([
-        "{options.rules}:{line}: `{tangled.document}` is too tangled to work out for client "
+        "{options.rules}:{line}: `{tangled.rule}` is too tangled to work out for client "
           + "`{client.id}`: split it into several documents, with fewer facts in each",
       ])
     }

@@ -122,7 +122,7 @@ test "a limit gives the whole pack or none, and a higher one never does worse" (
   var was_enough = false
   for limit in [0, 1, 2, 4, 8, 16, 32, 64, 128, 1000] {
     pack = packs.plan(book, client, limit) catch tangled {
-      expect not was_enough and book.documents.has(tangled.document)
+      expect not was_enough and book.documents.has(tangled.rule)
       continue
     }
 

@@ -1,4 +1,5 @@
 // Works out what each client starts next year with, and writes that as a clients file.
+import ./budget { Budget }
 import ./client_lines { carried_mark }
 import ./clients { Client }
 import ./diagram { Steps }
@@ -14,12 +15,6 @@ pub type Line =
   | name(list: Text, item: Item)
   | check(list: Text, item: Item)  // in place of a name that the client may or may not still have
   | closed(list: Text, has_names: Bool)
-
-// Judging the `unless` on this line of the rules exactly would take too many steps.
-pub data TooTangled { line: Int }
-
-// The steps that one client has left for each `unless`, by its line. All of their items share them.
-type Budget { limit: Steps, steps_left: Map<Int, Steps> = Map() }
 
 // The `unless` has this outcome, however the unknown facts turn out.
 spec fn is_surely(outcome: Bool, rollover: Rollover, item: Item, client: Client) -> Bool {
@@ -101,6 +96,7 @@ spec fn item_of(line: Line) -> Item {
   }
 }
 
+// Fails with the line of an `unless` that's too tangled.
 pub fn plan(book: Rules, client: Client, limit: Steps = diagram.max_steps) -> List<Line> {
   // The client gets every line that the rules call for, and no other.
   claim if succeeds {
@@ -132,7 +128,7 @@ pub fn plan(book: Rules, client: Client, limit: Steps = diagram.max_steps) -> Li
     }
   }
 
-  var budget = Budget { limit }
+  var budget = Budget<Int>.new(limit)
   var lines = fact_lines(topics_of(:client_fact, book), :client, book, client, edit budget)
   lists = topics_of(:list, book)
   for at, list in lists {
@@ -161,7 +157,7 @@ fn fact_lines(
   item: Item,
   book: Rules,
   client: Client,
-  edit budget: Budget,
+  edit budget: Budget<Int>,
 ) -> List<Line> {
   claim if succeeds {
     every line: Line {
@@ -173,7 +169,7 @@ fn fact_lines(
   facts.filter_map(topic => fact_line(Subject { topic, item }, book, client, edit budget))
 }
 
-fn fact_line(subject: Subject, book: Rules, client: Client, edit budget: Budget) -> Line? {
+fn fact_line(subject: Subject, book: Rules, client: Client, edit budget: Budget<Int>) -> Line? {
   claim if succeeds {
     every line: Line {
       (result == line) == is_line_of_fact(line, subject, book, client)
@@ -186,12 +182,12 @@ fn fact_line(subject: Subject, book: Rules, client: Client, edit budget: Budget)
   answer = try client.known.get(subject)
   :carry_answers(answers) = rollover.action else return none
   if not answers.has(answer) { return none }
-  if budget.judge_unless(rollover, subject.item, client) is not :no { return none }
+  if judge_unless(rollover, subject.item, client, edit budget) is not :no { return none }
 
   :answer(subject, answer)
 }
 
-fn list_lines(list: Text, book: Rules, client: Client, edit budget: Budget) -> List<Line> {
+fn list_lines(list: Text, book: Rules, client: Client, edit budget: Budget<Int>) -> List<Line> {
   proved require has_kind(book.topics, list, :list)
 
   claim if succeeds {
@@ -214,7 +210,7 @@ fn list_lines(list: Text, book: Rules, client: Client, edit budget: Budget) -> L
           and is_called_for(line, book, client))
     }
 
-    match budget.judge_unless(rollover, item, client) {
+    match judge_unless(rollover, item, client, edit budget) {
       :no => {
         lines.push(:name(list, item))
         lines.append(fact_lines(facts, item, book, client, edit budget))
@@ -242,15 +238,16 @@ fn list_lines(list: Text, book: Rules, client: Client, edit budget: Budget) -> L
   lines
 }
 
-fn Budget.judge_unless(edit self, rollover: Rollover, item: Item, client: Client) -> Verdict {
+fn judge_unless(
+  rollover: Rollover,
+  item: Item,
+  client: Client,
+  edit budget: Budget<Int>,
+) -> Verdict {
   claim if succeeds { (result is :yes) == is_surely(true, rollover, item, client) }
   claim if succeeds { (result is :no) == is_surely(false, rollover, item, client) }
 
-  edit steps_left = @steps_left.get_or_insert(rollover.line, @limit)
-  condition = requests.about(rollover.unless, item)
-  logic.decide(condition, client.known, edit steps_left) catch diagram.OutOfSteps(_) {
-    fail TooTangled { line: rollover.line }
-  }
+  budget.decide(rollover.line, requests.about(rollover.unless, item), client.known)
 }
 
 // Returns one client's part of the file, from the blank line above their heading.

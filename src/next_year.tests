@@ -1,3 +1,4 @@
+import ./budget { TooTangled }
 import ./next_year_model { YearEnd }
 import ./packs
 
@@ -210,7 +211,7 @@ test "each client has a limit for each `unless`, which all of their items share"
   two = landlord("a", 10, "yes") + landlord("b", 10, "yes")
   expect rolled_over(two, one_step_each, limit: 10) succeeds
   expect rolled_over(landlord("a", 11, "yes"), one_step_each, limit: 10) fails TooTangled {
-    line: 28,
+    rule: 28,
   }
 }
 

@@ -1,8 +1,9 @@
 // Works out what one client has to bring, and what's still worth asking them.
+import ./budget { Budget }
 import ./clients { Client, Paper }
 import ./diagram { Steps }
 import ./logic {
-  Formula, Item, Known, Subject, Verdict, World, agree_on, holds, is_certain, is_ruled_out, matters,
+  Formula, Item, Known, Subject, World, agree_on, holds, is_certain, is_ruled_out, matters,
   only_mentions_count, turns_on,
 }
 import ./meaning {
@@ -22,13 +23,6 @@ pub type Status = received | needed(Why) | undecided(questions: Set<Subject>) | 
 // A paper can be needed before we know why, as when it's for those who are married and also for
 // those who aren't.
 pub type Why = all_of(List<Ground>) | one_of(List<Ground>)
-
-// Working out this document exactly would take too many steps, so the client gets no pack.
-pub data TooTangled { document: Text }
-
-// The steps that one client has left for each document. All of a document's papers, reasons and
-// carried-over facts draw on the same steps, or thousands of them could each take the limit.
-type Budget { limit: Steps, steps_left: Map<Text, Steps> = Map() }
 
 spec fn is_surely_owed(paper: Paper, book: Rules, client: Client) -> Bool {
   every world: World { is_owed(paper, book, client, client.known, world) }
@@ -143,6 +137,7 @@ spec fn is_right(status: Status, request: Request, client: Client) -> Bool {
   }
 }
 
+// Fails with the name of a document that's too tangled, and the client then gets no pack.
 pub fn plan(book: Rules, client: Client, limit: Steps = diagram.max_steps) -> Pack {
   // Every request gets one entry, with the status and the reasons that the known facts support.
   claim if succeeds {
@@ -225,7 +220,7 @@ pub fn plan(book: Rules, client: Client, limit: Steps = diagram.max_steps) -> Pa
     }
   }
 
-  var budget = Budget { limit }
+  var budget = Budget<Text>.new(limit)
   entries = requests.expand(book, client).map(request => {
     Entry { request, status: assess(request, client, edit budget) }
   })
@@ -269,35 +264,30 @@ pub fn plan(book: Rules, client: Client, limit: Steps = diagram.max_steps) -> Pa
   Pack { entries, questions, assumptions }
 }
 
-fn Budget.decide(edit self, paper: Paper, formula: Formula, known: Known) -> Verdict {
-  edit steps_left = @steps_left.get_or_insert(paper.document, @limit)
-  logic.decide(formula, known, edit steps_left) catch diagram.OutOfSteps(_) {
-    fail TooTangled { document: paper.document }
-  }
-}
-
-fn assess(request: Request, client: Client, edit budget: Budget) -> Status {
+fn assess(request: Request, client: Client, edit budget: Budget<Text>) -> Status {
   claim if succeeds { is_right(result, request, client) }
 
   if client.received.has(request.paper) { return :received }
 
-  match budget.decide(request.paper, request.formula(), client.known) {
+  match budget.decide(request.paper.document, request.formula(), client.known) {
     :yes => :needed(explain(request, client.known, edit budget))
     :no => :not_needed
     :depends_on(subjects) => :undecided(subjects)
   }
 }
 
-fn explain(request: Request, known: Known, edit budget: Budget) -> Why {
+fn explain(request: Request, known: Known, edit budget: Budget<Text>) -> Why {
   claim if succeeds { is_explained(result, request.grounds, known) }
 
-  certain =
-    request.grounds.filter(ground => budget.decide(request.paper, ground.formula, known) is :yes)
+  certain = request.grounds.filter(
+    ground => budget.decide(request.paper.document, ground.formula, known) is :yes
+  )
   if not certain.is_empty() { return :all_of(certain) }
 
   // The paper is needed even if there's no unnamed item, so a ground about one explains nothing.
   :one_of(request.grounds.filter(ground => {
-    ground.item is not :unnamed and budget.decide(request.paper, ground.formula, known) is not :no
+    ground.item is not :unnamed
+      and budget.decide(request.paper.document, ground.formula, known) is not :no
   }))
 }
 
@@ -334,7 +324,7 @@ fn facts_to_state(
   entries: [Entry],
   client: Client,
   confirmed: Known,
-  edit budget: Budget,
+  edit budget: Budget<Text>,
 ) -> Set<Subject> {
   claim if succeeds {
     every subject: Subject {
@@ -358,7 +348,7 @@ fn facts_to_state(
     }
 
     if entry.status is :received { continue }
-    if budget.decide(entry.request.paper, entry.request.formula(), confirmed)
+    if budget.decide(entry.request.paper.document, entry.request.formula(), confirmed)
         is :depends_on(subjects) {
       found.add_all(subjects.intersection(client.carried))
     }

@@ -1,3 +1,4 @@
+import ./budget { TooTangled }
 import ./logic { Item }
 
 const book_text = `
@@ -104,12 +105,10 @@ fn rentals(count: Size) -> Text { List.filled_by(count, i => "rental: No. {i}\n"
 test "each document has its own limit, which all of its papers share" {
   many = List.filled_by(100, i => "document d{i}: D{i}\nwhen married and kids: why").join("\n")
   expect pack_for(rentals(2), "{book_text}\n{many}", limit: 50) succeeds
-  expect pack_for(rentals(100) + "received: bills", limit: 50) fails TooTangled {
-    document: "closing",
-  }
+  expect pack_for(rentals(100) + "received: bills", limit: 50) fails TooTangled { rule: "closing" }
 }
 
 test "a document that's been received takes no work" {
-  expect pack_for("rental: none\nreceived: bills", limit: 0) fails TooTangled { document: "births" }
+  expect pack_for("rental: none\nreceived: bills", limit: 0) fails TooTangled { rule: "births" }
   expect pack_for("rental: none\nreceived: bills\nreceived: births", limit: 0) succeeds
 }
