@@ -1,6 +1,6 @@
 // How a line of the clients file is written. Its kind comes from its own words alone.
-import ./source { Problem }
 import ./logic
+import ./source { Problem }
 
 pub type Line =
   | year(Str)

@@ -1,6 +1,8 @@
-// Reads a condition, such as `owns_home and not (sold_home or paid_off)`.
+// Reads a condition, such as `owns_home and not (sold_home or paid_off)`, and applies it to
+// one item.
 import scan
-import ./logic { Formula, Subject, mentions }
+import ./logic { Formula, Item, Known, Subject, World, holds, mentions }
+import ./meaning { is_met }
 import ./source { Problem }
 
 pub const name_letters = ascii_set("abcdefghijklmnopqrstuvwxyz0123456789_")
@@ -84,4 +86,21 @@ fn expected(what: Str, input: scan.Scanner) -> Problem {
   rest = input.rest.trim()
   place = if rest.is_empty() { "at the end of the condition" } else { "before `{rest}`" }
   Problem { message: "expected {what} {place}" }
+}
+
+// A condition is read with its item unnamed. This returns it for one employer or property.
+pub fn about(condition: Formula, item: Item) -> Formula {
+  claim every known: Known {
+    every world: World {
+      holds(result, known, world) == is_met(condition, item, known, world)
+    }
+  }
+
+  match condition {
+    :fact(subject) if subject.item is :client => condition
+    :fact(subject) => :fact(Subject { topic: subject.topic, item })
+    :opposite(inner) => :opposite(about(inner, item))
+    :all_of(parts) => :all_of(parts.map(part => about(part, item)))
+    :any_of(parts) => :any_of(parts.map(part => about(part, item)))
+  }
 }

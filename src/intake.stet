@@ -1,4 +1,5 @@
 // The intake sheet, for staff who don't know the rules. It gives each line for the clients file.
+import ./client_lines
 import ./clients { Client }
 import ./logic { Item, Subject }
 import ./packs { Entry, Pack }
@@ -6,7 +7,6 @@ import ./pages { Block, Detail, Page }
 import ./questionnaire { Question }
 import ./rules { Rules }
 import ./wording
-import ./client_lines
 
 pub fn page(pack: Pack, book: Rules, client: Client) -> Page {
   proved require pack.can_be_worded(book)

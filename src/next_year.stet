@@ -2,10 +2,10 @@
 import ./budget { Budget }
 import ./client_lines { carried_mark }
 import ./clients { Client }
+import ./conditions
 import ./diagram { Steps }
 import ./logic { Item, Subject, Verdict, World }
 import ./meaning { is_in, is_met }
-import ./requests
 import ./rules { Rollover, Rules, TopicKind, has_kind }
 
 // One of a client's lines in next year's file.
@@ -228,12 +228,18 @@ fn list_lines(list: Text, book: Rules, client: Client, edit budget: Budget<Int>)
     lines.has(:name(list, item)) == keeps_name(list, item, book, client)
   }
 
-  prove lines.is_empty() or lines.has(lines[0])
-
   stays_closed = rollover.action is :carry_whole_list
     and client.known.get(Subject { topic: list, item: :unnamed }) == false
     and not lines.any(line => line is :check(_, _))
-  if stays_closed { lines.push(:closed(list, not lines.is_empty())) }
+  has_names = not lines.is_empty()
+
+  // With no name in doubt, every line is about a name that's kept, so the first line shows one.
+  prove if stays_closed and has_names { keeps_name(list, item_of(lines[0]), book, client) }
+  prove every claimed: Bool {
+    is_called_for(:closed(list, claimed), book, client) == (stays_closed and claimed == has_names)
+  }
+
+  if stays_closed { lines.push(:closed(list, has_names)) }
 
   lines
 }
@@ -247,7 +253,7 @@ fn judge_unless(
   claim if succeeds { (result is :yes) == is_surely(true, rollover, item, client) }
   claim if succeeds { (result is :no) == is_surely(false, rollover, item, client) }
 
-  budget.decide(rollover.line, requests.about(rollover.unless, item), client.known)
+  budget.decide(rollover.line, conditions.about(rollover.unless, item), client.known)
 }
 
 // Returns one client's part of the file, from the blank line above their heading.

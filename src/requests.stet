@@ -1,7 +1,8 @@
 // Expands the rules for one client: a request for each paper that they could have to bring.
 import ./clients { Client, Paper }
+import ./conditions
 import ./logic { Formula, Item, Known, Subject, World, holds }
-import ./meaning { applies, bears_on, is_in, is_met, is_on_offer }
+import ./meaning { applies, bears_on, is_in, is_on_offer }
 import ./rules { Document, Reason, Rules }
 
 // A paper is needed if any of its grounds holds.
@@ -167,24 +168,8 @@ fn apply_all(reasons: [Reason], items: [Item]) -> List<Ground> {
 fn apply(reason: Reason, item: Item) -> Ground {
   claim result.reason == reason and result.item == item and is_faithful(result)
 
-  condition = about(reason.condition, item)
+  condition = conditions.about(reason.condition, item)
   list = reason.list else return Ground { reason, item, formula: condition }
   has_item = Formula.fact(Subject { topic: list, item })
   Ground { reason, item, formula: :all_of([has_item, condition]) }
-}
-
-pub fn about(condition: Formula, item: Item) -> Formula {
-  claim every known: Known {
-    every world: World {
-      holds(result, known, world) == is_met(condition, item, known, world)
-    }
-  }
-
-  match condition {
-    :fact(subject) if subject.item is :client => condition
-    :fact(subject) => :fact(Subject { topic: subject.topic, item })
-    :opposite(inner) => :opposite(about(inner, item))
-    :all_of(parts) => :all_of(parts.map(part => about(part, item)))
-    :any_of(parts) => :any_of(parts.map(part => about(part, item)))
-  }
 }
