@@ -36,7 +36,13 @@ Options is cli.Cli {
 }
 
 // The ways that a run can fail. Each one holds what to tell the user.
-type Failure = mistakes(List<Text>) | read_failed(Text) | no_such_client(Text) | write_failed(Text)
+type Failure =
+  | mistakes(List<Text>)
+  | too_tangled(Text)
+  | no_next_year(Text)
+  | read_failed(Text)
+  | no_such_client(Text)
+  | write_failed(Text)
 
 fn load<T: Owned>(file: cli.File, parse: fn(Str) -> T fails Mistakes) -> T {
   text = io.read_text(file.path()) catch e { fail Failure.read_failed("{e}") }
@@ -89,6 +95,27 @@ fn summary_row(pack: Pack, client: Client) -> List<Text> {
   [client.id] + counts.map(count => "{count}")
 }
 
+// All that a run has to save and print, with a summary row for each client.
+type Paperwork { sheets: List<Sheet> = [], rows: List<List<Text>> = [] }
+
+fn prepare(rules_file: cli.File, book: Rules, chosen: [Client], as_html: Bool) -> Paperwork {
+  var paperwork = Paperwork {}
+  for client in chosen {
+    pack = packs.plan(book, client) catch tangled {
+      line = book.documents[tangled.rule].line
+      fail Failure.too_tangled(
+        "{rules_file}:{line}: `{tangled.rule}` is too tangled to work out for client "
+          + "`{client.id}`: split it into several documents, with fewer facts in each"
+      )
+    }
+
+    paperwork.rows.push(summary_row(pack, client))
+    paperwork.sheets.append(sheets_for(pack, book, client, as_html))
+  }
+
+  paperwork
+}
+
 fn save(folder: cli.File, sheets: [Sheet], only: Text?) {
   output.save(folder.path(), sheets, only) catch e {
     fail Failure.write_failed(match e {
@@ -102,17 +129,23 @@ fn save(folder: cli.File, sheets: [Sheet], only: Text?) {
   }
 }
 
+fn print_summary(take rows: List<List<Text>>) {
+  rows.insert(0, ["Client", "To bring", "Undecided", "Received", "Questions"])
+  summary = unicode.format_table(rows, [:left, :right, :right, :right, :right])
+  io.write_stdout(summary) catch e { fail Failure.write_failed("couldn't print the summary: {e}") }
+}
+
 fn print_next_year(rules_file: cli.File, book: Rules, everyone: [Client]) {
   year = Year.of(book.year + 1)
-    else fail Failure.mistakes(["{rules_file}: the year {book.year} has no next year"])
+    else fail Failure.no_next_year("{rules_file}: the year {book.year} has no next year")
 
   var text = "year: {year}\n"
   for client in everyone {
     lines = next_year.plan(book, client) catch tangled {
-      fail Failure.mistakes([
+      fail Failure.too_tangled(
         "{rules_file}:{tangled.rule}: this `unless` is too tangled to work out for client "
-          + "`{client.id}`: use fewer facts in it, or record more of that client's",
-      ])
+          + "`{client.id}`: use fewer facts in it, or record more of that client's"
+      )
     }
 
     text.add(next_year.section(client, lines))
@@ -123,59 +156,43 @@ fn print_next_year(rules_file: cli.File, book: Rules, everyone: [Client]) {
   }
 }
 
+spec fn has_accepted_both_files() -> Bool { rules.parse returned _ and clients.parse returned _ }
+
+spec fn has_given_up() -> Bool { packs.plan failed _ or next_year.plan failed _ }
+
 fn run(options: Options) {
-  // Nothing is written but by one save, and only once both files have been read without a mistake.
+  // Before a save, which is the only way to write a file, and happens at most once.
   claim never uses files except [io.read_text, output.save]
   claim output.save.calls.size <= 1
-  claim before output.save(_, _, _) { rules.parse returned _ and clients.parse returned _ }
-
-  // A run that gives up on any client's pack saves nothing, prints no summary and fails.
-  claim before output.save(_, _, _) { packs.plan never failed _ }
-  claim before io.write_stdout(_) { packs.plan never failed _ }
-  claim if succeeds { packs.plan never failed _ }
-
-  // Starting next year works out no pack and saves nothing. Its file is printed in one piece, and
-  // only if both files were accepted and no `unless` was given up on.
-  claim if options.next_year { packs.plan never called and output.save never called }
-  claim io.write_stdout.calls.size <= 1
-  claim before io.write_stdout(_) { rules.parse returned _ and clients.parse returned _ }
-  claim before io.write_stdout(_) { next_year.plan never failed _ }
-  claim before next_year.plan(_, _, _) { io.write_stdout never called }
-  claim if succeeds { next_year.plan never failed _ }
-
-  // The id is looked for only once both files have been accepted, and nothing is saved or printed
-  // unless it's found. Nobody else's pack is worked out, so their documents can't stop the run.
-  claim before choose(_, only, _) {
-    only == options.only and rules.parse returned _ and clients.parse returned _
+  claim before output.save(_, _, only) {
+    has_accepted_both_files() and choose returned _ and only == options.only and not has_given_up()
   }
 
-  claim before output.save(_, _, only) { only == options.only and choose returned _ }
-  claim before io.write_stdout(_) { options.only is none or choose returned _ }
+  // Before anything is printed. The summary or next year's file comes in one piece.
+  claim io.write_stdout.calls.size <= 1
+  claim before io.write_stdout(_) {
+    has_accepted_both_files() and (options.only is none or choose returned _) and not has_given_up()
+  }
+
+  // A run that gives up on any client fails.
+  claim if succeeds { not has_given_up() }
+
+  // With --only, mistakes come ahead of an unknown id, and nobody else's pack can stop the run.
+  claim before choose(_, only, _) { has_accepted_both_files() and only == options.only }
   claim before packs.plan(_, client, _) { options.only is none or options.only == client.id }
+
+  // With --next-year, no pack is worked out or saved, and the work ends before printing begins.
+  claim if options.next_year { packs.plan never called and output.save never called }
+  claim before next_year.plan(_, _, _) { io.write_stdout never called }
 
   book = load(options.rules, text => rules.parse(text))
   everyone = load(options.clients, text => clients.parse(text, book))
   if options.next_year { return print_next_year(options.rules, book, everyone) }
 
-  var rows: List<List<Text>> = [["Client", "To bring", "Undecided", "Received", "Questions"]]
-  var sheets = List<Sheet>()
-  for client in choose(everyone, options.only, options.clients) {
-    pack = packs.plan(book, client) catch tangled {
-      line = book.documents[tangled.rule].line
-      fail Failure.mistakes([
-        "{options.rules}:{line}: `{tangled.rule}` is too tangled to work out for client "
-          + "`{client.id}`: split it into several documents, with fewer facts in each",
-      ])
-    }
-
-    rows.push(summary_row(pack, client))
-    sheets.append(sheets_for(pack, book, client, options.html))
-  }
-
-  if options.out is some(folder) { save(folder, sheets, options.only) }
-
-  summary = unicode.format_table(rows, [:left, :right, :right, :right, :right])
-  io.write_stdout(summary) catch e { fail Failure.write_failed("couldn't print the summary: {e}") }
+  chosen = choose(everyone, options.only, options.clients)
+  paperwork = prepare(options.rules, book, chosen, options.html)
+  if options.out is some(folder) { save(folder, paperwork.sheets, options.only) }
+  print_summary(paperwork.rows)
 }
 
 fn report(exit_code: u8, messages: [Text]) -> u8 {
@@ -191,6 +208,7 @@ fn main() -> u8 {
   run(options) catch failure {
     return match failure {
       :mistakes(messages) => report(1, messages)
+      :too_tangled(message) | :no_next_year(message) => report(1, [message])
       :read_failed(message) | :no_such_client(message) => report(2, [message])
       :write_failed(message) => report(3, [message])
     }
