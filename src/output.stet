@@ -22,8 +22,11 @@ const manifest_name = ".packs"
 // The first line of a manifest that isn't for everyone.
 const one_client_mark = "# One client's pack"
 
+// Whose packs a folder is kept for. Those for everyone are never replaced by one client's.
+type Owner = everyone | one_client
+
 type Manifest {
-  is_for_everyone: Bool = true,
+  owner: Owner = :everyone,
   hashes: Map<Text, Text> = Map(),  // by the file's name
 }
 
@@ -33,7 +36,7 @@ const clutter: List<Text> = [".DS_Store", "Thumbs.db", "desktop.ini"]
 // `only` is the id of the client that the run was limited to.
 pub fn save(folder: Path, sheets: [Sheet], only: Text? = none)
     fails ForeignFile | HoldsEveryone | io.Error | error.Error {
-  claim if succeeds and only is some(id) { Manifest.check_redo(_, id) returned _ }
+  claim if succeeds and only is some(id) { Manifest.owner_after_redo(_, id) returned _ }
 
   options = system.TreeOptions {
     max_total_bytes: Size.largest(),
@@ -43,15 +46,19 @@ pub fn save(folder: Path, sheets: [Sheet], only: Text? = none)
 
   file_trees.save_tree_with(folder, options, tree => {
     // Other runs are locked out by now, so none can write everyone's packs after this look.
-    is_for_everyone = if only is some(id) { read_manifest(folder).check_redo(id) } else { true }
-
-    var manifest = if is_for_everyone { "" } else { "{one_client_mark}\n" }
-    for sheet in sheets {
-      tree.add_file(sheet.name, add => add(sheet.text))
-      manifest.add("{hash(sheet.text)}  {sheet.name}\n")
+    owner: Owner = if only is some(id) {
+      read_manifest(folder).owner_after_redo(id)
+    } else {
+      :everyone
     }
 
-    tree.add_file(manifest_name, add => add(manifest))
+    var manifest = Manifest { owner }
+    for sheet in sheets {
+      tree.add_file(sheet.name, add => add(sheet.text))
+      manifest.hashes[sheet.name] = hash(sheet.text)
+    }
+
+    tree.add_file(manifest_name, add => add(manifest.written()))
 
     // This comes last, when other runs are locked out. Other programs aren't, so what they save
     // between this check and the swap is lost.
@@ -63,16 +70,17 @@ fn hash(contents: [u8]) -> Text { codec.hex(sha256.sha256(contents)) }
 
 fn client_of(file_name: Str) -> Text { file_name.cut('/').0 }
 
-// Returns what the last run wrote.
-fn read_manifest(path: Path) -> Manifest {
-  var manifest = Manifest {}
-  if not io.exists(path) { return manifest }
+fn Manifest.written(self) -> Text {
+  var text = if @owner is :one_client { "{one_client_mark}\n" } else { "" }
+  for name, digits in @hashes { text.add("{digits}  {name}\n") }
+  text
+}
 
-  folder = io.Folder.open_to_read(path)
-  text = folder.read_text(manifest_name) catch io.Error { reason: :missing, .. } { "" }
+fn Manifest.parse(text: Str) -> Manifest {
+  var manifest = Manifest {}
   for index, line in text.lines() {
     if index == 0 and line == one_client_mark {
-      manifest.is_for_everyone = false
+      manifest.owner = :one_client
       continue
     }
 
@@ -84,20 +92,29 @@ fn read_manifest(path: Path) -> Manifest {
   manifest
 }
 
-// Fails unless this client's pack may take the folder's place. Returns whether the folder will
-// still be for everyone, as it is when they were the only client.
-fn Manifest.check_redo(self, id: Str) -> Bool {
+// Returns what the last run wrote.
+fn read_manifest(path: Path) -> Manifest {
+  if not io.exists(path) { return Manifest {} }
+
+  folder = io.Folder.open_to_read(path)
+  text = folder.read_text(manifest_name) catch io.Error { reason: :missing, .. } { "" }
+  Manifest.parse(text)
+}
+
+// Returns whose the folder will be once this client's pack has taken its place. It stays everyone's
+// if they were the only client, and this fails if there were others.
+fn Manifest.owner_after_redo(self, id: Str) -> Owner {
   // No other client's file that was written for everyone is given up, now or by a later run.
   claim every name, _ in @hashes {
-    if @is_for_everyone and succeeds { client_of(name) == id and result }
+    if @owner is :everyone and succeeds { client_of(name) == id and result is :everyone }
   }
 
   // The desk can always go on to its next client.
-  claim if not @is_for_everyone or @hashes.is_empty() { succeeds and not result }
+  claim if @owner is :one_client or @hashes.is_empty() { succeeds and result is :one_client }
 
-  if not @is_for_everyone or @hashes.is_empty() { return false }
+  if @owner is :one_client or @hashes.is_empty() { return :one_client }
   if @hashes.any((name, _) => client_of(name) != id) { fail HoldsEveryone {} }
-  true
+  :everyone
 }
 
 fn check_replaceable(path: Path) {

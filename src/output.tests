@@ -116,3 +116,10 @@ test "one client's pack never replaces a file that someone added or edited" {
   expect redo(each("lee", "kim")) fails ForeignFile { name: found } and found == name
   expect contents() == before
 }
+
+test "a manifest reads back as it was written" {
+  ids = each(List<Text>(), ["lee"], ["lee", "kim"])
+  hashes = Map.of(sheets_for(ids), sheet => (sheet.name, hash(sheet.text)))
+  manifest = Manifest { owner: each(Owner.all), hashes }
+  expect Manifest.parse(manifest.written()) == manifest
+}
