@@ -6,16 +6,17 @@ import io
 import system
 import unicode
 import ./clients { Client }
+import ./html_layout
 import ./intake
 import ./letter
 import ./next_year
 import ./output { Sheet }
 import ./packs { Pack }
 import ./pages { Page }
-import ./printing
 import ./questionnaire
 import ./rules { Rules }
 import ./source { Mistakes, Year }
+import ./text_layout
 
 // Writes each tax client's request letter, questionnaire and intake sheet.
 data Options {
@@ -83,9 +84,9 @@ fn sheets_for(pack: Pack, book: Rules, client: Client, as_html: Bool) -> List<Sh
 
   named.map(((name, page)) => {
     if as_html {
-      Sheet { name: "{client.id}/{name}.html", text: printing.html(page).into_text() }
+      Sheet { name: "{client.id}/{name}.html", text: html_layout.render(page).into_text() }
     } else {
-      Sheet { name: "{client.id}/{name}.txt", text: page.plain_text() }
+      Sheet { name: "{client.id}/{name}.txt", text: text_layout.render(page) }
     }
   })
 }

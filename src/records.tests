@@ -2,13 +2,14 @@
 // their blanks filled in, and runs again.
 import ./cases { Case, Holding, Practice, is_set }
 import ./clients
+import ./html_layout
 import ./intake
 import ./model { item_label }
 import ./packs { Pack }
-import ./printing
 import ./rules
 import ./sheet_model
 import ./source
+import ./text_layout
 
 data Visit { pack: Pack, records: List<Text> }
 
@@ -19,9 +20,9 @@ fn visit(rules_text: Str, clients_text: Str, as_html: Bool) -> Visit {
   pack = packs.plan(book, client)
   page = intake.page(pack, book, client)
   lines = if as_html {
-    sheet_model.html_pieces(printing.html(page).into_text())
+    sheet_model.html_pieces(html_layout.render(page).into_text())
   } else {
-    page.plain_text().lines().map(line => Text(line.trim()))
+    text_layout.render(page).lines().map(line => Text(line.trim()))
   }
 
   Visit { pack, records: lines.filter_map(line => Text(try line.strip_prefix("Record: "))) }

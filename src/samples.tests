@@ -3,6 +3,7 @@ import ./clients { Client }
 import ./packs { Pack }
 import ./pages { Page }
 import ./rules { Rules }
+import ./text_layout
 
 pub const rules_text: Str = embed "../examples/rules.txt"
 pub const clients_text: Str = embed "../examples/clients.txt"
@@ -20,7 +21,7 @@ pub fn sheet_from(
   book = rules.parse(rules_file)
   everyone = clients.parse(clients_file, book)
   client = everyone.first_where(one => one.id == id) else panic("no such client")
-  make(packs.plan(book, client), book, client).plain_text()
+  text_layout.render(make(packs.plan(book, client), book, client))
 }
 
 // Returns the text with `line` put in before the line at `index`.

@@ -4,7 +4,7 @@ import ./pages { Block, Detail, Marker, Page }
 
 const style: Html = embed "style.html"
 
-pub fn html(page: Page) -> Html {
+pub fn render(page: Page) -> Html {
   blocks = page.blocks.map(block_html)
   """
     <!doctype html>
@@ -54,6 +54,6 @@ test "a name can't inject markup" {
     :paragraph(name),
     :point(:number(1), name, [:prose(name), :to_copy(name)]),
   ]
-  source = html(Page { office: name, title: name, blocks }).into_text()
+  source = render(Page { office: name, title: name, blocks }).into_text()
   expect not source.contains("<i>") and source.count("&lt;i&gt;A &amp; B") == 8
 }
