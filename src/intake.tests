@@ -1,3 +1,4 @@
+import ./planned { Planned }
 import ./samples
 
 const small_rules = `
@@ -24,7 +25,7 @@ test "an intake sheet has every paper that's still in play, and how to record it
       owns: no (carried over)
       received: w2 for Acme
     `
-  expect samples.sheet_from(small_rules, client, "ann", page) == """
+  expect Planned(small_rules, client).sheet(page) == """
     O
     Intake sheet for Ann Lee (ann), tax year 2026
 

@@ -1,4 +1,5 @@
 import ./cases { Case }
+import ./planned { Planned }
 import ./samples
 import ./source
 
@@ -62,7 +63,7 @@ const small_rules = `
   `
 
 fn letter_for(lines: Str) -> Text {
-  samples.sheet_from(small_rules, "year: 2026\nclient a: A\n{lines}", "a", page)
+  Planned(small_rules, "year: 2026\nclient a: A\n{lines}").sheet(page)
 }
 
 test "an empty list isn't called final while there are questions" {
@@ -93,16 +94,15 @@ test "a list that was closed last year doesn't seem to leave out an employer" {
       got_tips for Acme: no
       received: w2 for Acme
     `
-  expect samples.sheet_from(samples.rules_text, client, "a", page)
+  expect Planned(samples.rules_text, client)
+    .sheet(page)
     .contains("  - Employer: Bolt\n  - Employer: none besides Acme; Bolt\n")
 }
 
 // A client can only notice a new employer or property by comparing the whole list with their own.
 test "a closed list that's put to the client names all of its items, and no others" (case: Case) {
   practice = case.practice()
-  book = rules.parse(practice.rules_text)
-  client = clients.parse(practice.clients_text, book)[0]
-  pack = packs.plan(book, client)
+  Planned { book, client, pack } = Planned(practice.rules_text, practice.clients_text)
   for subject in pack.assumptions {
     if subject.item is not :unnamed { continue }
 
@@ -154,11 +154,12 @@ test "a client is accepted just if no two of their papers would read the same" (
   }
 
   if titles[0] == titles[1] or Set.of(expected).size < expected.size {
-    expect samples.sheet_from(rules_text, clients_text, "a", page) fails source.Mistakes { .. }
+    expect Planned(rules_text, clients_text) fails source.Mistakes { .. }
     return
   }
 
-  lines = samples.sheet_from(rules_text, clients_text, "a", page)
+  lines = Planned(rules_text, clients_text)
+    .sheet(page)
     .lines()
     .filter_map(line => (try line.strip_prefix("[ ] ")).lower_ascii())
   expect lines.sorted() == expected.sorted()

@@ -5,6 +5,7 @@ import server/scenarios {
 import ./cases { Case }
 import ./model
 import ./next_year_model { YearEnd }
+import ./planned { Planned }
 import ./samples
 import ./sheet_model
 
@@ -79,9 +80,7 @@ test "--html writes pages in place of text" with scenarios {
 
 test "each sheet says just what the model says, as text and as HTML" (case: Case) {
   practice = case.practice()
-  book = rules.parse(practice.rules_text)
-  client = clients.parse(practice.clients_text, book)[0]
-  pack = packs.plan(book, client)
+  Planned { book, client, pack } = Planned(practice.rules_text, practice.clients_text)
   expected = sheet_model.expected_words(model.expected_for(practice), practice)
 
   expect sheets_for(pack, book, client, false)

@@ -2,10 +2,8 @@
 // that the unknown facts could turn out. The model can have two unnamed rentals, where the code has
 // one.
 import ./cases { Case, Cause, Fact, Holding, Paper, Practice }
-import ./clients
-import ./logic { Item, Subject }
 import ./packs
-import ./rules
+import ./planned { Planned, item_label, labels }
 
 pub type Outcome =
   | received
@@ -72,24 +70,11 @@ pub fn expected_for(practice: Practice) -> Expected {
   }
 }
 
-pub fn item_label(name: Str, item: Item) -> Text {
-  match item {
-    :client => name
-    :named(_, item_name) => "{name}/{item_name}"
-    :unnamed => "{name}/?"
-  }
-}
-
-fn labels(subjects: Set<Subject>) -> List<Text> {
-  subjects.map(subject => item_label(subject.topic, subject.item)).sorted()
-}
-
 fn fact_labels(facts: [Fact]) -> List<Text> { facts.map(fact_label).sorted() }
 
 test "a pack agrees with trying every possibility" (case: Case) {
   practice = case.practice()
-  book = rules.parse(practice.rules_text)
-  pack = packs.plan(book, clients.parse(practice.clients_text, book)[0])
+  pack = Planned(practice.rules_text, practice.clients_text).pack
   expected = expected_for(practice)
 
   expect pack.entries.map(one => item_label(one.request.paper.document, one.request.paper.item))
@@ -116,9 +101,7 @@ test "a pack agrees with trying every possibility" (case: Case) {
 
 test "a limit gives the whole pack or none, and a higher one never does worse" (case: Case) {
   practice = case.practice()
-  book = rules.parse(practice.rules_text)
-  client = clients.parse(practice.clients_text, book)[0]
-  whole = packs.plan(book, client)
+  Planned { book, client, pack: whole } = Planned(practice.rules_text, practice.clients_text)
   var was_enough = false
   for limit in [0, 1, 2, 4, 8, 16, 32, 64, 128, 1000] {
     pack = packs.plan(book, client, limit) catch tangled {

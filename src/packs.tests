@@ -1,5 +1,5 @@
 import ./budget { TooTangled }
-import ./logic { Item }
+import ./planned { item_label, labels }
 
 const book_text = `
   year: 2026
@@ -25,27 +25,15 @@ fn pack_for(lines: Str, rules_text: Str = book_text, limit: Steps = diagram.max_
   plan(book, clients.parse("year: 2026\nclient a: A\n{lines}", book)[0], limit)
 }
 
-fn label(name: Str, item: Item) -> Text {
-  match item {
-    :client => name
-    :named(_, item_name) => "{name}/{item_name}"
-    :unnamed => "{name}/?"
-  }
-}
-
-fn labels(subjects: Set<Subject>) -> List<Text> {
-  subjects.map(subject => label(subject.topic, subject.item)).sorted()
-}
-
 fn Pack.to_bring(self) -> List<Text> {
   @entries.filter_map(entry => {
     :needed(why) = entry.status else return none
     reasons = match why {
-      :all_of(grounds) => grounds.map(one => label(one.reason.text, one.item)).join(" & ")
-      :one_of(grounds) => grounds.map(one => label(one.reason.text, one.item)).join(" | ")
+      :all_of(grounds) => grounds.map(one => item_label(one.reason.text, one.item)).join(" & ")
+      :one_of(grounds) => grounds.map(one => item_label(one.reason.text, one.item)).join(" | ")
     }
 
-    "{label(entry.request.paper.document, entry.request.paper.item)}: {reasons}"
+    "{item_label(entry.request.paper.document, entry.request.paper.item)}: {reasons}"
   })
 }
 

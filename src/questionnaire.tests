@@ -1,3 +1,4 @@
+import ./planned { Planned }
 import ./samples
 
 test "a questionnaire goes from the client to each item, and says why it asks" {
@@ -47,7 +48,7 @@ test "a question that doesn't name its item is labeled with it" {
     document closing for each rental: Closing for {rental}
       when sold: you sold it
     `
-  sheet = samples.sheet_from(book, "year: 2026\nclient a: A\nrental: Elm", "a", page)
+  sheet = Planned(book, "year: 2026\nclient a: A\nrental: Elm").sheet(page)
   expect sheet.contains(" 1. Elm: Did you sell it?\n")
   expect sheet.contains(" 3. For each one that you listed in question 2: Did you sell it?\n")
 }

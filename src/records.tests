@@ -1,12 +1,10 @@
 // Plays the staff's part: copies the intake sheet's `Record:` lines into the clients file, with
 // their blanks filled in, and runs again.
 import ./cases { Case, Holding, Practice, is_set }
-import ./clients
 import ./html_layout
 import ./intake
-import ./model { item_label }
 import ./packs { Pack }
-import ./rules
+import ./planned { Planned, item_label }
 import ./sheet_model
 import ./source
 import ./text_layout
@@ -15,9 +13,7 @@ data Visit { pack: Pack, records: List<Text> }
 
 // A record is read as it would be copied: to the end of its line, or of its HTML element.
 fn visit(rules_text: Str, clients_text: Str, as_html: Bool) -> Visit {
-  book = rules.parse(rules_text)
-  client = clients.parse(clients_text, book)[0]
-  pack = packs.plan(book, client)
+  Planned { book, client, pack } = Planned(rules_text, clients_text)
   page = intake.page(pack, book, client)
   lines = if as_html {
     sheet_model.html_pieces(html_layout.render(page).into_text())
