@@ -1,4 +1,5 @@
 import unicode
+import ./edits
 import ./samples
 
 // The first of `lines` is line 3.
@@ -97,7 +98,7 @@ test "a line that makes no sense is a mistake, wherever it is" {
   line = each("nonsense", "non sense: x", "received: x", "client Bad: x", "client : x")
   book = rules.parse(samples.rules_text)
   for index in 0..=samples.clients_text.lines().size {
-    expect parse(samples.with_line(samples.clients_text, index, line), book) fails Mistakes { all }
+    expect parse(edits.with_line(samples.clients_text, index, line), book) fails Mistakes { all }
       and all[0].line == index + 1
   }
 }
@@ -105,7 +106,7 @@ test "a line that makes no sense is a mistake, wherever it is" {
 test "no line is ignored" {
   book = rules.parse(samples.rules_text)
   whole = parse(samples.clients_text, book)
-  for text in samples.without_each_line(samples.clients_text) {
+  for text in edits.without_each_line(samples.clients_text) {
     less = parse(text, book) catch _ { continue }
     expect less != whole
   }
@@ -119,7 +120,7 @@ test "a line isn't lost behind a word processor's line break" {
 test "any kind of line break ends its line, or is a mistake" {
   book = rules.parse(samples.rules_text)
   whole = parse(samples.clients_text, book)
-  for text in samples.with_each_break(samples.clients_text, each(samples.line_breaks)) {
+  for text in edits.with_each_break(samples.clients_text, each(edits.line_breaks)) {
     found = parse(text, book) catch _ { continue }
     expect found == whole
   }
@@ -131,7 +132,7 @@ test "an invisible character doesn't make a new employer" {
 }
 
 test "a name with an invisible character is the same name" {
-  for name in samples.disguises("Elm St") {
+  for name in edits.disguises("Elm St") {
     expect parse_ann("rental: Elm St\nrental: {name}") fails Mistakes { .. }
     expect parse_ann("rental: {name}\nsold for Elm St: no").known.size == 2
     expect parse_ann("rental: Elm St\nreceived: closing for {name}").received.size == 1
@@ -140,7 +141,7 @@ test "a name with an invisible character is the same name" {
 
 test "an answer with an invisible character is the same answer, or a mistake" {
   answer = each("", "unknown", "none", "no others", "yes", "Elm (carried over)")
-  for disguised in samples.disguises(answer) {
+  for disguised in edits.disguises(answer) {
     found = parse_ann("rental: {disguised}") catch _ { continue }
     plain = parse_ann("rental: {answer}")
     expect found.known.values() == plain.known.values() and found.carried.size == plain.carried.size
@@ -232,7 +233,7 @@ test "an invisible character doesn't change whether a name begins with an answer
     ("No. 5", true),
     ("Nordstrom", true),
   )
-  for disguised in samples.disguises(text) { expect is_name(disguised) == expected }
+  for disguised in edits.disguises(text) { expect is_name(disguised) == expected }
 }
 
 test "a remark about the list or about last year is never part of a name" {

@@ -1,3 +1,4 @@
+import ./edits
 import ./samples
 
 const declarations = `
@@ -165,14 +166,14 @@ test "the year and the office are required" {
 test "a line that makes no sense is a mistake, wherever it is" {
   line = each("nonsense", "non sense: x", "when nonsense: x", "document Bad: x", "document : x")
   for index in 0..=samples.rules_text.lines().size {
-    expect parse(samples.with_line(samples.rules_text, index, line)) fails Mistakes { all }
+    expect parse(edits.with_line(samples.rules_text, index, line)) fails Mistakes { all }
       and all[0].line == index + 1
   }
 }
 
 test "no line is ignored" {
   whole = parse(samples.rules_text)
-  for text in samples.without_each_line(samples.rules_text) {
+  for text in edits.without_each_line(samples.rules_text) {
     less = parse(text) catch _ { continue }
     expect less != whole
   }
@@ -180,14 +181,14 @@ test "no line is ignored" {
 
 test "any kind of line break ends its line, or is a mistake" {
   whole = parse(samples.rules_text)
-  for text in samples.with_each_break(samples.rules_text, each(samples.line_breaks)) {
+  for text in edits.with_each_break(samples.rules_text, each(edits.line_breaks)) {
     found = parse(text) catch _ { continue }
     expect found == whole
   }
 }
 
 test "a title with an invisible character is the same title" {
-  for title in samples.disguises("Photo ID") {
+  for title in edits.disguises("Photo ID") {
     expect mistakes_in("document a: Photo ID\ndocument b: {title}")
       == ["8: `a` has the same title: put all of the reasons under it"]
   }
@@ -240,7 +241,7 @@ test "a document has only the reasons and notes that are directly under it" {
   settings = required_settings.filter(setting => setting != other).join("\n")
   lines = two_documents.lines()
   index = each(2..=12)
-  text = samples.with_line("{two_documents}\n{settings}", index, each("", "  ") + other)
+  text = edits.with_line("{two_documents}\n{settings}", index, each("", "  ") + other)
 
   var cut_off = List<Int>()
   for at in index..lines.size {
@@ -274,7 +275,7 @@ test "the office's deadline and contact come only from above the first document"
   first = lines.find_where(line => line.starts_with("document")) else panic("there's a document")
   indent = each("", "  ", "\t")
   for index in 0..=lines.size {
-    text = samples.with_line(without, index, "{indent}{setting}: mine")
+    text = edits.with_line(without, index, "{indent}{setting}: mine")
     if index <= first {
       book = parse(text)
       expect (if setting == "due" { book.due } else { book.contact }) == "mine"

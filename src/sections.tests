@@ -1,6 +1,7 @@
 // Checks, for both files, whom each line belongs to when there are comments or declarations among
 // them.
 import ./clients
+import ./edits
 import ./rules
 import ./samples
 import ./source
@@ -8,9 +9,9 @@ import ./source
 test "commenting out a client, or the start of one, changes no other client" {
   book = rules.parse(samples.rules_text)
   whole = clients.parse(samples.clients_text, book)
-  mark = each(samples.comment_marks)
+  mark = each(edits.comment_marks)
   var accepted = 0
-  for text in samples.with_each_commented_out(samples.clients_text, "client", mark) {
+  for text in edits.with_each_commented_out(samples.clients_text, "client", mark) {
     rest = clients.parse(text, book) catch _ { continue }
     expect rest.size == whole.size - 1 and rest.all(client => whole.has(client))
     accepted += 1
@@ -21,9 +22,9 @@ test "commenting out a client, or the start of one, changes no other client" {
 
 test "commenting out a document, or the start of one, changes no other document" {
   whole = rules.parse(samples.rules_text).documents
-  mark = each(samples.comment_marks)
+  mark = each(edits.comment_marks)
   var accepted = 0
-  for text in samples.with_each_commented_out(samples.rules_text, "document", mark) {
+  for text in edits.with_each_commented_out(samples.rules_text, "document", mark) {
     rest = rules.parse(text).documents catch _ { continue }
     expect rest.size == whole.size - 1 and rest.all((name, document) => whole[name] == document)
     accepted += 1
