@@ -1,6 +1,9 @@
 // Checks which spellings are the same name, wherever names or titles are compared.
 import ./clients
+import ./edits
+import ./logic { Item }
 import ./rules
+import ./samples { parse_ann }
 import ./source { Mistakes }
 
 // Each row has the ways to write one character, and no two rows are the same character.
@@ -65,4 +68,31 @@ test "a name is the same in capitals and in lower case, in any script" {
     expect key(unicode.upper(name)) == key(name)
     expect key(unicode.lower(name)) == key(name)
   }
+}
+
+test "an invisible character doesn't make a new employer" {
+  expect parse_ann("employer: Acme\nemployer: Acme\u{200e}") fails Mistakes { .. }
+  expect parse_ann("employer: none\u{200b}").items.is_empty()
+}
+
+test "a name with an invisible character is the same name" {
+  for name in edits.disguises("Elm St") {
+    expect parse_ann("rental: Elm St\nrental: {name}") fails Mistakes { .. }
+    expect parse_ann("rental: {name}\nsold for Elm St: no").known.size == 2
+    expect parse_ann("rental: Elm St\nreceived: closing for {name}").received.size == 1
+  }
+}
+
+test "an answer with an invisible character is the same answer, or a mistake" {
+  answer = each("", "unknown", "none", "no others", "yes", "Elm (carried over)")
+  for disguised in edits.disguises(answer) {
+    found = parse_ann("rental: {disguised}") catch _ { continue }
+    plain = parse_ann("rental: {answer}")
+    expect found.known.values() == plain.known.values() and found.carried.size == plain.carried.size
+  }
+}
+
+test "a name keeps the invisible characters that its script needs" {
+  name = "خانه\u{200c}ها"
+  expect parse_ann("rental: {name}").named_items("rental") == [Item.named(0, name)]
 }
