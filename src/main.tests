@@ -17,11 +17,17 @@ const sample_summary = """
 
   """
 
-fn with_tool(scene: fn()) {
+// Starts a machine with the files `rules` and `clients`, which are the samples unless they're
+// given.
+pub fn with_tool(
+  rules_text: Str = samples.rules_text,
+  clients_text: Str = samples.clients_text,
+  scene: fn(),
+) {
   scenarios.run(
     main,
     autostart: false,
-    files: [("rules", samples.rules_text), ("clients", samples.clients_text)],
+    files: [("rules", rules_text), ("clients", clients_text)],
     scene,
   )
 }
@@ -307,17 +313,8 @@ const desk_clients = """
 
   """
 
-fn with_desk(scene: fn()) {
-  scenarios.run(
-    main,
-    autostart: false,
-    files: [("rules", desk_rules), ("clients", desk_clients)],
-    scene,
-  )
-}
-
 test "--only prints one row, as wide as if there were nobody else" with scenarios {
-  with_desk(() => {
+  with_tool(desk_rules, desk_clients, () => {
     expect run_command("rules clients {each("", "--only ada", "--only nobody")} --only bo")
       == CommandResult {
         stdout: "Client  To bring  Undecided  Received  Questions\n"
@@ -327,7 +324,7 @@ test "--only prints one row, as wide as if there were nobody else" with scenario
 }
 
 test "--only writes that client's sheets, and nobody else's" with scenarios {
-  with_desk(() => {
+  with_tool(desk_rules, desk_clients, () => {
     expect run_command("rules clients --only bo-lindqvist --out desk --html") == CommandResult {
       stdout: "Client        To bring  Undecided  Received  Questions\n"
         + "bo-lindqvist         1          1         1          1\n",
@@ -340,7 +337,7 @@ test "--only writes that client's sheets, and nobody else's" with scenarios {
 
 test "an id that nobody has is named, and nothing is written" with scenarios {
   id = each("lindqvist", "reyes", "b", "Bo", "bo ", "bo/")
-  with_desk(() => {
+  with_tool(desk_rules, desk_clients, () => {
     write_file("clients", desk_clients + "# client reyes: Tomas Reyes\n#   owns_home: no\n")
     expect run_command("rules clients --only '{id}' {each("", "--out desk")}")
       == CommandResult { exit_code: 2, stderr: "packs: clients has no client `{id}`\n" }
@@ -350,7 +347,7 @@ test "an id that nobody has is named, and nothing is written" with scenarios {
 
 test "a mistake anywhere is reported with --only, ahead of an id that nobody has" with scenarios {
   (file, text, line) = each(("rules", desk_rules, 11), ("clients", desk_clients, 13))
-  with_desk(() => {
+  with_tool(desk_rules, desk_clients, () => {
     write_file(file, text + "  owns_boat: yes\n")
     refused = run_command("rules clients --only {each("bo", "reyes")}")
     expect refused.exit_code == 1 and refused.stdout == ""
@@ -361,7 +358,7 @@ test "a mistake anywhere is reported with --only, ahead of an id that nobody has
 
 test "--only needs an id, and can't go with --next-year" with scenarios {
   options = each("--only", "--only=", "--only ''", "--only --html", "--only bo --next-year")
-  with_desk(() => {
+  with_tool(desk_rules, desk_clients, () => {
     write_file("rules", "a mistake, which a wrong option comes ahead of")
     refused = run_command("rules clients {options}")
     expect refused.exit_code == 2 and refused.stdout == ""
@@ -371,7 +368,7 @@ test "--only needs an id, and can't go with --next-year" with scenarios {
 
 test "--only can name an id that looks like an option" with scenarios {
   id = each("-", "-a", "--", "--html", "--out")
-  with_desk(() => {
+  with_tool(desk_rules, desk_clients, () => {
     write_file("clients", desk_clients + "client {id}: Dash")
     expect run_command("rules clients --only={id} --out desk").exit_code == 0
     expect read_file("desk/{id}/letter.txt") is not none
@@ -379,7 +376,7 @@ test "--only can name an id that looks like an option" with scenarios {
 }
 
 test "--only says to choose another folder than the one with everyone's packs" with scenarios {
-  with_desk(() => {
+  with_tool(desk_rules, desk_clients, () => {
     expect run_command(write_all).exit_code == 0
     expect run_command("{write_all} --only bo") == CommandResult {
       exit_code: 3,
@@ -437,7 +434,7 @@ test "sheets and counts are the same with --only" (case: Case, others: [Case; 2]
 test "wherever the desk writes new answers, everyone's packs are kept" with scenarios {
   folder = each("desk", "all/packs", "./all/packs/", "all", "all/packs/bo", "all/packs/desk")
   ids: List<Text> = ["ada", "bo", "bo-lindqvist"]
-  with_desk(() => {
+  with_tool(desk_rules, desk_clients, () => {
     write_file("all/.DS_Store", "")
     expect run_command("rules clients --out all/packs").exit_code == 0
     before = ids.map(id => pack_in("all/packs", id))
@@ -453,7 +450,7 @@ test "wherever the desk writes new answers, everyone's packs are kept" with scen
 }
 
 test "whatever fails, the desk has the last client's pack or the next one's" with scenarios {
-  with_desk(() => {
+  with_tool(desk_rules, desk_clients, () => {
     expect run_command("rules clients --only bo --out desk").exit_code == 0
     check_all_or_nothing("rules clients --only ada --out desk")
   })
@@ -461,7 +458,7 @@ test "whatever fails, the desk has the last client's pack or the next one's" wit
 
 test "a run with --only takes turns with another, or with one for everyone" with scenarios {
   (first, second) = each(("--only ada", "--only bo"), ("--only ada", ""), ("", "--only ada"))
-  with_desk(() => {
+  with_tool(desk_rules, desk_clients, () => {
     check_concurrent("{write_all} {first}", "{write_all} {second}", busy: ["it's busy"])
   })
 }
@@ -483,18 +480,8 @@ const tuition_rules = """
 
   """
 
-// The first of `lines` is line 3 of the clients file.
-fn with_ada(more_rules: Str, lines: Str, scene: fn()) {
-  scenarios.run(
-    main,
-    autostart: false,
-    files: [
-      ("rules", tuition_rules + more_rules),
-      ("clients", "year: 2026\nclient ada: Ada\n{lines}"),
-    ],
-    scene,
-  )
-}
+// Returns a clients file in which the first of `lines` is line 3.
+fn ada_with(lines: Str) -> Text { "year: 2026\nclient ada: Ada\n{lines}" }
 
 fn expect_mistake(message: Str) {
   expect run_command("rules clients")
@@ -503,11 +490,15 @@ fn expect_mistake(message: Str) {
 
 test "a reason under a fact doesn't join the document above" with scenarios {
   more_rules = "fact mortgage: Did you pay a mortgage?\n  when owns_home: only ask homeowners"
-  with_ada(more_rules, "owns_home: yes\ntuition: no\nemployer: none", () => {
-    expect_mistake(
-      "rules:14: the document above was ended by line 13: move this line directly under a document"
-    )
-  })
+  with_tool(
+    tuition_rules + more_rules,
+    ada_with("owns_home: yes\ntuition: no\nemployer: none"),
+    () => {
+      expect_mistake(
+        "rules:14: the document above was ended by line 13: move this line directly under a document"
+      )
+    },
+  )
 }
 
 test "an answer with a remark doesn't become an employer" with scenarios {
@@ -521,7 +512,7 @@ test "an answer with a remark doesn't become an employer" with scenarios {
     "none besides Acme",
     "Yes! Communities",
   )
-  with_ada("", "employer: Acme\nemployer: {text}", () => {
+  with_tool(tuition_rules, ada_with("employer: Acme\nemployer: {text}"), () => {
     expect_mistake(
       "clients:4: this begins like an answer: write just a name, none, no others or unknown, and "
         + "put any remark on its own line, after a #. In a real name, follow the answer with a "
@@ -533,23 +524,25 @@ test "an answer with a remark doesn't become an employer" with scenarios {
 test "a deadline or a contact under one document doesn't become everyone's" with scenarios {
   (setting, text) = each(("due", "September 15"), ("contact", "555-0199"))
   more_rules = "document k1: Schedule K-1\n  always: you are a partner\n  {setting}: {text}"
-  with_ada(more_rules, "", () => {
+  with_tool(tuition_rules + more_rules, ada_with(""), () => {
     expect_mistake("rules:15: `{setting}` is the whole office's, and belongs above the documents")
   })
 }
 
 test "a private note after a name isn't printed" with scenarios {
   line = each("client bo: Bo # slow payer", "employer: Acme # left in June")
-  with_ada("", "tuition: no\n{line}", () => {
+  with_tool(tuition_rules, ada_with("tuition: no\n{line}"), () => {
     expect_mistake("clients:4: a name can't have a # by itself: put the note on its own line")
   })
 }
 
 test "two spellings don't make two employers" with scenarios {
   (first, second) = each(("Macy's", "Macy’s"), ("Işık Holding", "IŞIK HOLDING"), ("İpek", "ipek"))
-  with_ada("", "employer: {first}\nemployer: {second}\nreceived: w2 for {second}", () => {
-    expect_mistake("clients:4: `{second}` is listed twice")
-  })
+  with_tool(
+    tuition_rules,
+    ada_with("employer: {first}\nemployer: {second}\nreceived: w2 for {second}"),
+    () => { expect_mistake("clients:4: `{second}` is listed twice") },
+  )
 }
 
 test "a name is found by either spelling, and printed as its list's line has it" with scenarios {
@@ -569,7 +562,7 @@ test "a name is found by either spelling, and printed as its list's line has it"
     received: w2 for IŞIK HOLDING
     received: w2 for ipek
     """
-  with_ada("", lines, () => {
+  with_tool(tuition_rules, ada_with(lines), () => {
     expect run_command(write_all) == CommandResult {
       stdout: "Client  To bring  Undecided  Received  Questions\n"
         + "ada            3          1         3          1\n",
@@ -581,7 +574,7 @@ test "a name is found by either spelling, and printed as its list's line has it"
   })
 }
 
-test "files that come close to a slip are accepted, and their names carry as written"
+test "settings, notes and names that are nearly mistakes are accepted, and the names carry"
     with scenarios {
   more_rules = """
 
