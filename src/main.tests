@@ -6,8 +6,7 @@ import ./planned { Planned }
 import ./samples
 import ./sheet_model
 
-// Starts a machine with the files `rules` and `clients`, which are the samples unless they're
-// given.
+// Starts a machine that has the files `rules` and `clients`.
 pub fn with_tool(
   rules_text: Str = samples.rules_text,
   clients_text: Str = samples.clients_text,

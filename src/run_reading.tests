@@ -2,9 +2,11 @@
 import server/scenarios { CommandResult, read_file, run_command, write_file }
 import ./main { with_tool, write_all }
 
-fn expect_mistake(message: Str) {
-  expect run_command("rules clients")
-    == CommandResult { exit_code: 1, stderr: "packs: {message}\n" }
+fn expect_mistake(rules_text: Str, clients_text: Str, message: Str) {
+  with_tool(rules_text, clients_text, () => {
+    expect run_command("rules clients")
+      == CommandResult { exit_code: 1, stderr: "packs: {message}\n" }
+  })
 }
 
 test "mistakes name their file and line" with scenarios {
@@ -40,14 +42,10 @@ fn ada_with(lines: Str) -> Text { "year: 2026\nclient ada: Ada\n{lines}" }
 
 test "a reason under a fact doesn't join the document above" with scenarios {
   more_rules = "fact mortgage: Did you pay a mortgage?\n  when owns_home: only ask homeowners"
-  with_tool(
+  expect_mistake(
     tuition_rules + more_rules,
     ada_with("owns_home: yes\ntuition: no\nemployer: none"),
-    () => {
-      expect_mistake(
-        "rules:14: the document above was ended by line 13: move this line directly under a document"
-      )
-    },
+    "rules:14: the document above was ended by line 13: move this line directly under a document",
   )
 }
 
@@ -62,37 +60,38 @@ test "an answer with a remark doesn't become an employer" with scenarios {
     "none besides Acme",
     "Yes! Communities",
   )
-  with_tool(tuition_rules, ada_with("employer: Acme\nemployer: {text}"), () => {
-    expect_mistake(
-      "clients:4: this begins like an answer: write just a name, none, no others or unknown, and "
-        + "put any remark on its own line, after a #. In a real name, follow the answer with a "
-        + "space and a capital, as in `Yes Communities` for `Yes! Communities`, or put a word first"
-    )
-  })
+  expect_mistake(
+    tuition_rules,
+    ada_with("employer: Acme\nemployer: {text}"),
+    "clients:4: this begins like an answer: write just a name, none, no others or unknown, and "
+      + "put any remark on its own line, after a #. In a real name, follow the answer with a "
+      + "space and a capital, as in `Yes Communities` for `Yes! Communities`, or put a word first",
+  )
 }
 
 test "a deadline or a contact under one document doesn't become everyone's" with scenarios {
   (setting, text) = each(("due", "September 15"), ("contact", "555-0199"))
   more_rules = "document k1: Schedule K-1\n  always: you are a partner\n  {setting}: {text}"
-  with_tool(tuition_rules + more_rules, ada_with(""), () => {
-    expect_mistake("rules:15: `{setting}` is the whole office's, and belongs above the documents")
-  })
+  expect_mistake(
+    tuition_rules + more_rules,
+    ada_with(""),
+    "rules:15: `{setting}` is the whole office's, and belongs above the documents",
+  )
 }
 
 test "a private note after a name isn't printed" with scenarios {
   line = each("client bo: Bo # slow payer", "employer: Acme # left in June")
-  with_tool(tuition_rules, ada_with("tuition: no\n{line}"), () => {
-    expect_mistake("clients:4: a name can't have a # by itself: put the note on its own line")
-  })
+  expect_mistake(
+    tuition_rules,
+    ada_with("tuition: no\n{line}"),
+    "clients:4: a name can't have a # by itself: put the note on its own line",
+  )
 }
 
 test "two spellings don't make two employers" with scenarios {
   (first, second) = each(("Macy's", "Macy’s"), ("Işık Holding", "IŞIK HOLDING"), ("İpek", "ipek"))
-  with_tool(
-    tuition_rules,
-    ada_with("employer: {first}\nemployer: {second}\nreceived: w2 for {second}"),
-    () => { expect_mistake("clients:4: `{second}` is listed twice") },
-  )
+  lines = "employer: {first}\nemployer: {second}\nreceived: w2 for {second}"
+  expect_mistake(tuition_rules, ada_with(lines), "clients:4: `{second}` is listed twice")
 }
 
 test "a name is found by either spelling, and printed as its list's line has it" with scenarios {
@@ -137,15 +136,11 @@ test "settings, notes and names that are nearly mistakes are accepted, and the n
       when owns_home and mortgage: you paid a mortgage
     """
   names = ["Yes Bank", "No Other Place", "No. 5", "Nordstrom", "NONE THIS YEAR", "Apt #B", "Macy's"]
-  with_tool(() => {
-    settings = "Tax\n  due: March 1\ncontact: 555-0142"
-    write_file("rules", tuition_rules.replace("Tax", settings) + more_rules)
-    write_file(
-      "clients",
-      "year: 2026\nclient ada: Ada #late\n"
-        + names.map(name => "  employer: {name}\n").join("")
-        + "  employer: Işık Holding\n  tips for Macy’s: yes\n  tips for IŞIK HOLDING: no\n",
-    )
+  settings = "Tax\n  due: March 1\ncontact: 555-0142"
+  clients_text = "year: 2026\nclient ada: Ada #late\n"
+    + names.map(name => "  employer: {name}\n").join("")
+    + "  employer: Işık Holding\n  tips for Macy’s: yes\n  tips for IŞIK HOLDING: no\n"
+  with_tool(tuition_rules.replace("Tax", settings) + more_rules, clients_text, () => {
     expect run_command("rules clients --next-year") == CommandResult {
       stdout: "year: 2027\n\nclient ada: Ada #late\n"
         + names.map(name => "  employer: {name} (carried over)\n").join("")
@@ -172,13 +167,10 @@ const family_rules = """
   """
 
 test "a clients file from a word processor is read like any other" with scenarios {
-  with_tool(() => {
-    write_file("rules", family_rules)
-    write_file(
-      "clients",
-      "\u{feff}year: 2026\r\nclient ada: Ada\r\n\tkids:\r\n\tkids: Yes\r\n\temployer: None.\r\n"
-        + "client bo: Bo\r\n  employer:\u{a0}Acme   Corp\r\n  received: w2 for ACME CORP\r\n",
-    )
+  clients_text =
+    "\u{feff}year: 2026\r\nclient ada: Ada\r\n\tkids:\r\n\tkids: Yes\r\n\temployer: None.\r\n"
+      + "client bo: Bo\r\n  employer:\u{a0}Acme   Corp\r\n  received: w2 for ACME CORP\r\n"
+  with_tool(family_rules, clients_text, () => {
     expect run_command(write_all) == CommandResult {
       stdout: "Client  To bring  Undecided  Received  Questions\n"
         + "ada            1          0         0          0\n"
@@ -187,21 +179,20 @@ test "a clients file from a word processor is read like any other" with scenario
   })
 }
 
-test "a condition can be nested 199 deep, and no deeper" with scenarios {
-  (opening, closing) = each(("not ", ""), ("(", ")"))
-  depth = each(199, 200)
-  with_tool(() => {
-    condition = "{opening.repeat(depth)}married{closing.repeat(depth)}"
-    write_file("rules", family_rules + "document status: Proof of status\n  when {condition}: why")
-    married = if opening == "(" { "yes" } else { "no" }
-    write_file(
-      "clients",
-      "year: 2026\nclient ada: Ada\nmarried: {married}\nkids: no\nemployer: none",
-    )
-    if depth == 200 {
-      return expect_mistake("rules:12: this condition is nested too deeply")
-    }
+fn rules_when(condition: Str) -> Text {
+  family_rules + "document status: Proof of status\n  when {condition}: why"
+}
 
+test "a condition can be nested 199 deep, and no deeper" with scenarios {
+  (opening, closing, married) = each(("not ", "", "no"), ("(", ")", "yes"))
+  deepest = "{opening.repeat(199)}married{closing.repeat(199)}"
+  ada = ada_with("married: {married}\nkids: no\nemployer: none")
+  if each(false, true) {
+    too_deep = rules_when("{opening}{deepest}{closing}")
+    return expect_mistake(too_deep, ada, "rules:12: this condition is nested too deeply")
+  }
+
+  with_tool(rules_when(deepest), ada, () => {
     expect run_command("rules clients") == CommandResult {
       stdout: "Client  To bring  Undecided  Received  Questions\n"
         + "ada            1          0         0          0\n",
