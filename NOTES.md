@@ -58,9 +58,8 @@ For the preparer:
 
 - Names and titles match whatever their invisible characters. Marks that only look like README.md's
   three apostrophes, such as ` and ʼ, are other characters.
-- An item's name has a letter or a digit, and can't be the intake sheet's blank, `NAME`. It can't
-  contain "for each one", "last year" or a common misspelling of the carried-over mark. Any other
-  text on a list's line is taken for a name, unless a rule in README.md refuses it.
+- Any text on a list's line that isn't an answer is taken for one name, unless a rule in README.md
+  refuses it.
 - A name that begins with two answers has to pass for each, so `No Other Place` is a name, and
   `No other Place` and `No Other place` are mistakes. Anything but a letter or a digit ends an
   answer's last word, as in `No-Frills`. `No.` before a number can be in any capitals, with or
@@ -75,8 +74,7 @@ For the preparer:
 - Facts about the client are asked first, and then each list item by item, in the rules' order.
   Questions about an employer or a property that we haven't heard of are asked along with the
   list's own question, to save a second round.
-- The intake sheet lists the undecided documents too. Its `Record:` lines are never wrapped as text,
-  so that each can be copied whole.
+- A `Record:` line is never wrapped in a text sheet, so that it can be copied whole.
 - A list that was closed last year is stated with every name on it, as in "Employer: none besides
   Acme; Bolt", even those whose documents have been received.
 

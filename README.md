@@ -1,19 +1,51 @@
 # Client paperwork request packs
 
-Writes each tax client a personal list of documents to bring, and asks only the questions whose
-answers could still change that list. You write two text files: your rules, and what you know about
-each client.
+This program is for a tax preparer who would otherwise send every client the same long checklist. It
+writes each client a personal list of documents to bring, and asks only the questions whose answers
+could still change that list. A fact that you don't know is never taken for a no.
+
+You give it two text files. One has [your rules](#the-rules-file), which say when each document is
+needed, and the other has [what you know about each client](#the-clients-file). Which documents and
+questions follow from those is proved, while reading the files and wording the sheets are only
+tested. [The last section](#whats-proved-and-whats-only-tested) says exactly where that line falls.
+
+## Writing the packs
+
+Build the program, and run it on the samples. Run every command on this page from the project's top
+folder.
 
     stet build
-    tmp/main examples/rules.txt examples/clients.txt --out /tmp/packs
+    tmp/main examples/rules.txt examples/clients.txt --out tmp/packs
 
-This prints a summary, and writes a folder for each client:
+It prints a summary:
 
-| File | What it has |
-|-|-|
-| letter.txt | What's certainly needed, with the reasons, and the carried-over facts to check |
-| questionnaire.txt | The open questions, and what each could add. There's none if nothing is open |
-| intake.txt | For staff: what to collect, ask and confirm, and the line that records each answer |
+    Client     To bring  Undecided  Received  Questions
+    okafor            4          6         1          5
+    reyes             2         13         0         14
+    lindqvist         0          0         2          0
+
+It also writes a folder for each client, which is that client's pack. This is part of
+tmp/packs/okafor/letter.txt:
+
+    Dear Ada Okafor,
+
+    Thank you for what you've already given us. Please bring the following by
+    March 1, 2027:
+
+    [ ] Photo ID
+        Why: we have to confirm who you are
+
+    [ ] Form W-2 from Bluebird Cafe
+        Why: you had wages there in 2026
+
+A pack has up to three sheets:
+
+- **letter.txt** lists what's certainly needed, with the reasons, and the carried-over facts to
+  check.
+- **questionnaire.txt** asks the open questions, and says what each could add. A client with no open
+  questions doesn't get one.
+- **intake.txt** tells staff what to collect, ask and confirm, and what's undecided or already
+  received. It gives the line that records each answer in the clients file.
 
 Add `--html` for pages to print from a browser. Leave out `--out` to just check your files and see
 the summary. As answers and documents come in, add them to the clients file and run it again, for
@@ -21,11 +53,15 @@ everyone or [for one client](#at-the-front-desk). Each January, `--next-year`
 [starts the new year's clients file](#starting-next-year).
 
 Each run replaces the whole output folder, with packs that only you can read. If you've added or
-edited anything in it, the run stops and changes nothing. But don't save a file there during a run,
-as it can be lost. The exit code is 1 for mistakes in your files or a rule that's too tangled, 2
-for a wrong option, an unknown id or an unreadable file, and 3 if the output couldn't be written.
+edited anything in it, the run stops and changes nothing. **But don't save a file there during a
+run, as it can be lost.**
+
+The exit code is 1 for mistakes in your files or a rule that's too tangled, 2 for a wrong option, an
+unknown id or an unreadable file, and 3 if the output couldn't be written.
 
 ## The rules file
+
+This is a short rules file, and examples/rules.txt is a longer one.
 
     year: 2026
     office: Harbor Street Tax
@@ -62,6 +98,8 @@ for a wrong option, an unknown id or an unreadable file, and 3 if the output cou
 
 ## The clients file
 
+This clients file goes with the rules above.
+
     year: 2026
 
     client okafor: Ada Okafor
@@ -82,19 +120,27 @@ for a wrong option, an unknown id or an unreadable file, and 3 if the output cou
 
 ### What can be a name
 
-**An employer's or a property's name can't begin with an answer,** as `none — she retired` and
-`yes: Acme` do. The answers are yes, no, none, no other, no others, no more, n/a, unknown,
-not known, not sure, unsure, don't know and TBD. They count as whole words, in any capitals and
-after any punctuation. Such a name is allowed only if the answer is followed by a space and then a
-capital letter or a digit, or is `No.` before a number. So `Yes Bank`, `No Other Place`, `No. 5` and
-`Nordstrom` are names. For a real name that's refused, such as `Yes! Communities`, write
-`Yes Communities`, or put a word before it. No name can have "no others" anywhere in it. This rule
-is a guess: `NONE THIS YEAR` and `nobody` are still taken for names, and would reach the letter.
+Almost any text can be the name of an employer or a property, so these rules try to catch an answer
+or a remark that was typed in a name's place. A name that breaks several gets the message for the
+first.
 
-**A `#` can't stand alone as a word in a client's, an employer's or a property's name,** as in
-`client bo: Bo # slow payer`. Put the note on its own line. `Unit #4` and `Apt #B` are names, and a
-text in the rules can have any `#`. This rule is a guess too: `Bo #late` is still taken for a name,
-and would be printed.
+1. **A `#` can't stand alone as a word,** even in a client's name, as in
+   `client bo: Bo # slow payer`. Put the note on its own line. `Unit #4` and `Apt #B` are names, and
+   a text in the rules can have any `#`. This rule is a guess: `Bo #late` is still taken for a name,
+   and would be printed.
+2. **A name can't have a mistyped `(carried over)` mark,** such as "carry-over" or "last year". This
+   is a guess too: `Acme (carry forward)` is taken for a name, and `Blast Yearbooks` is refused.
+3. **It can't be left over from the intake sheet,** so it can't be `NAME` or have "for each one".
+4. **It can't be just `yes`.** Name each employer or property on a line of its own.
+5. **It can't be just another answer, or have "no others" in it,** and it needs a letter or a digit.
+   The answers are yes, no, none, no other, no others, no more, n/a, unknown, not known, not sure,
+   unsure, don't know and TBD.
+6. **It can't begin with an answer,** as `none — she retired` and `yes: Acme` do. Answers count as
+   whole words, in any capitals and after any punctuation. Such a name is allowed only if the answer
+   is followed by a space and then a capital letter or a digit, or is `No.` before a number. So
+   `Yes Bank`, `No Other Place`, `No. 5` and `Nordstrom` are names. For a real name that's refused,
+   such as `Yes! Communities`, write `Yes Communities`, or put a word before it. This is also a
+   guess: `NONE THIS YEAR` and `nobody` are still taken for names, and would reach the letter.
 
 **Names match whatever their capitals,** and so do titles. The apostrophes ' ‘ ’ count as one
 character, and so do the letters I, i, İ and ı. So `Macy's` and `MACY’S` can't both be on one list,
@@ -108,10 +154,10 @@ When a client walks in with answers or documents:
 1. Record them under that client in the clients file, as the intake sheet's `Record:` lines show.
 2. Redo their pack in the desk's own folder, with the id exactly as it is on their `client` line:
 
-       tmp/main rules.txt clients.txt --only okafor --out desk
+       tmp/main examples/rules.txt examples/clients.txt --only okafor --out tmp/desk
 
 3. If the run reports a mistake, mend it and run it again, even if it's on another client's line.
-4. Print desk/okafor/intake.txt, or intake.html if you added `--html`. Do that before the next
+4. Print tmp/desk/okafor/intake.txt, or intake.html if you added `--html`. Do that before the next
    client, whose pack will replace this one. If you have several desks, give each its own folder.
 
 The sheets, and the summary's one row, have just what a run for everyone would give that client.
@@ -157,15 +203,21 @@ In January:
 
 1. Leave the finishing year in both files, and print the new clients file under a new name:
 
-       tmp/main rules.txt clients-2026.txt --next-year > clients-2027.txt
+       tmp/main examples/rules.txt examples/clients.txt --next-year > tmp/clients-2027.txt
 
    **Never redirect the output onto a file that's being read.** Your shell would empty that file
    before the run began, and all that it held would be lost.
 2. If the run reports a mistake, it prints none of the file. Mend that, and run it again.
 3. Search the new file for `# Check`. If the client still has that employer or property, put its
    line back. Add your new clients.
-4. Change `year:` in the rules, along with `due:` and anything else that's new.
-5. Write the packs as usual, from the new file.
+4. Change `year:` in the rules, along with `due:` and anything else that's new. This does so in a
+   copy of the sample:
+
+       sed '/^year:/s/2026/2027/; /^due:/s/2027/2028/' examples/rules.txt > tmp/rules-2027.txt
+
+5. Write the packs as usual, from the new files:
+
+       tmp/main tmp/rules-2027.txt tmp/clients-2027.txt --out tmp/packs-2027
 
 `--next-year` can't go with `--out`, `--html` or `--only` (exit 2). 9999 has no next year (exit 1).
 
@@ -210,12 +262,15 @@ uses. The rest grows with a client's properties times the reasons about them: 3,
 `--next-year` works out no packs, so no document stops it. But each `unless` has the same limit for
 one client, and past it the run names that line and the client.
 
-## What's proved, and what's tested
+## What's proved, and what's only tested
 
-The proofs start from the rules and a client's facts as they were read, and end at the client's pack:
-each document's status and reasons, the questions, and the carried-over facts to state.
-src/meaning.stet says what the rules mean, apart from the code. For any rules and any client who
-gets a pack, it's proved that:
+`stet prove` checks the proofs, and `stet test --scripts` runs the tests.
+
+### What's proved
+
+The proofs start from the rules and a client's facts as they were read, and stop before anything is
+put into words. src/meaning.stet says what the rules mean, apart from the code. For any rules, and
+any client whom the run doesn't give up on:
 
 - Each document is considered once, or once for each employer or property, on that one's own facts.
 - A document is dropped only if it's been received, or no answers could make it necessary.
@@ -225,65 +280,53 @@ gets a pack, it's proved that:
   gets all the possible ones, apart from any about an unnamed employer or property, and at least one
   of those is bound to apply.
 - Each question could change whether some document is still owed, and the answers together settle
-  every document.
+  every document. A question about an unnamed employer or property comes with its list's question.
 - The carried-over facts to state are exactly those where a change could alter the list, alone or
   with other answers or changes. If those and this year's facts are right, no other stale fact can
   hide a document or add one.
-- A question about an unnamed employer or property comes with its list's question, and putting a
-  question into words can't crash.
-
-It's also proved that a run saves at most once, and only after both files have been accepted. If it
-gives up on a document, it saves nothing, prints no summary and fails.
-
-For `--only`, it's proved that:
-
-- The id is looked for only after both files have been accepted. If a client has it, it's found. If
-  nobody does, nothing is saved, and no summary is printed.
-- No other client's pack is worked out.
-- Saving fails if the folder's record of its last run shows other clients' packs from a run for
-  everyone. **That those packs are then left unharmed is only tested.** So are reading and writing
-  that record, and telling which client each file belongs to.
-
-For `--next-year`, the proofs end at which lines a client gets, before they're put into words. For
-any rules, and any client whom the run doesn't give up on, it's proved that:
-
-- The client gets every answer, name, `# Check` and closed list that the rules call for, and no
-  other.
-- Apart from resets, each answer and name was known of that same client, unchanged.
-- A list is closed only if it was closed already, and it then loses only the names whose `unless` is
+- Next year, the client gets every answer, name, `# Check` and closed list that the rules call for,
+  and no other. Apart from resets, each answer and name was known of that client, unchanged. A list
+  is closed only if it was closed already, and it then loses only the names whose `unless` is
   certainly true.
 
-It's also proved that such a run works out no pack and saves nothing. It prints only after both
-files have been accepted, and if it gives up on an `unless`, it prints none of the file and fails.
+For any run:
 
-These are only tested:
+- No pack is saved, and no summary or next year's file is printed, until both files have been
+  accepted. If the run gives up on a document or an `unless`, it saves and prints none of those, and
+  fails.
+- The packs are saved at most once, and only that save writes files.
+- With `--only`, the id is looked for once both files have been accepted, and it's found if a client
+  has it. If nobody does, nothing is saved and no summary is printed. No other client's pack is
+  worked out. Saving fails if the folder's record of its last run shows other clients' packs from a
+  run for everyone.
+- With `--next-year`, no pack is worked out or saved.
 
-- **Reading the two files,** including that a line that makes no sense, or whose heading is
-  commented out, stops the run. All that's proved is that the result is well formed: a reason uses
-  only declared facts, of the client or of its own list, and no list has a name twice. Which
-  spellings count as the same name is only tested. So are telling a name from a mistyped answer or a
-  note, that a document has only the lines directly under it, where `due` and `contact` may stand,
-  and that no two of a client's papers share a title.
-- **Putting a run together:** that it uses the rules and the clients that it read, that every client
-  gets their own sheets and a summary row with the right counts, and which exit code a failure has.
-- **When a run gives up.** The proofs would allow giving up on any document or any `unless`. It's
-  tested that generated clients and large cases get through, and that one limit covers all of a
-  client's work on one document or one `unless`.
-- **Several unnamed employers or properties.** In the proofs, one stands for all that haven't been
-  named in its list. The tests try two.
-- **The sheets.** On generated rules and clients, with up to two lists and two named items in a
-  list, the pack and every word of the three sheets, as text and as HTML, are compared with a model
-  that tries every possibility. No test looks at how a browser draws the HTML.
-- **The `Record:` lines.** Tests fill them in, add them to the clients file, and check that they're
-  accepted, settle what they name and lead to the client's true list.
-- **The text of next year's file:** its year, its order and wording, that it has every client, and
-  that it reads back as just what was carried or reset, with nothing received. On generated rules
-  and clients, it's compared with a model and read back. Awkward names are read back too.
-- **That a client's sheets and counts are the same with `--only`.** Both kinds of run are compared
-  on generated rules and clients, as text and as HTML.
-- **Saving,** with and without `--only`, through crashes, power cuts, a second run and files of your
-  own that were in the folder before the run.
+### What's only tested
 
-It isn't proved that a whole run finishes, or that it can't crash. A thousand clients with 200
-ordinary documents take about a second. A document that's nearly too tangled can take that long for
-each client.
+- **Reading the two files is only tested,** including that a line that makes no sense stops the run,
+  which client or document a line belongs to, and where `due` and `contact` may stand. So are what
+  can be a name, which spellings count as the same, and that no two of a client's papers share a
+  title. The proofs show just that what was read is well formed: a reason uses only declared facts,
+  of the client or of its own list, and no list has a name twice.
+- **The wording of the sheets is only tested.** On generated rules and clients, with up to two lists
+  and two named items in a list, the pack and every word of its sheets, as text and as HTML, are
+  compared with a model that tries every possibility. Tests also fill in the `Record:` lines, and
+  check that they lead to the client's true list. No test looks at how a browser draws the HTML.
+- **The text of next year's file is only tested.** It's compared with a model, and read back, also
+  with awkward names, to check that it has every client and just what was carried or reset.
+- **Putting a run together is only tested.** That covers using the rules and the clients that were
+  read, giving each client their own sheets and counts, which are the same with `--only`, and the
+  exit code of each failure.
+- **What a save does to the folder is only tested,** through crashes, power cuts, a second run and
+  files of your own that were there before the run. That includes reading and writing the folder's
+  record, telling which client a file belongs to, and leaving everyone's packs unharmed when
+  `--only` is refused.
+- **When a run gives up is only tested,** as the proofs would allow giving up on anything. Generated
+  clients and large cases get through, and one limit covers all of a client's work on one document
+  or one `unless`.
+- **Having several unnamed employers or properties is only tested,** with two. In the proofs, one
+  stands for all that haven't been named in its list.
+
+It isn't proved that a run finishes, or that it can't crash, except in putting a question into
+words. A thousand clients with 200 ordinary documents take about a second. A document that's nearly
+too tangled can take that long for each client.
