@@ -30,10 +30,17 @@ pub fn classify(line: Str) -> Line {
   }
 }
 
+// This is asked of every comment, so it passes over most lines without splitting them.
+pub fn is_heading(line: Str) -> Bool {
+  begins_as_heading(line) and classify(line) is :heading(_, _)
+}
+
+fn begins_as_heading(line: Str) -> Bool { line.starts_with("client ") }
+
 // A line that begins as a heading was meant for one, even if it has no colon. The lines under it
 // mustn't be taken for those of the client above.
 fn broken(line: Str, take problem: Problem) -> Line {
-  if line.starts_with("client ") { :broken_heading(problem) } else { :broken(problem) }
+  if begins_as_heading(line) { :broken_heading(problem) } else { :broken(problem) }
 }
 
 // An item's name may have a colon anywhere in it, and an answer can't, so the last colon ends it.

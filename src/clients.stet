@@ -65,7 +65,7 @@ pub fn parse(text: Str, book: Rules) -> List<Client> fails Mistakes {
 
 // A comment that looks like a `client` line ends the client above, who mustn't get its lines.
 fn Reader.read_comment(edit self, number: Int, comment: Str) {
-  if client_lines.classify(comment) is :heading(_, _) { @section = :commented_out(number) }
+  if client_lines.is_heading(comment) { @section = :commented_out(number) }
 }
 
 // A heading ends the client above it before it's checked, so it does that even if it's refused.

@@ -55,10 +55,17 @@ pub fn classify(line: Str) -> Line {
   Line { kind, text }
 }
 
+// This is asked of every comment, so it passes over most lines without splitting them.
+pub fn is_heading(line: Str) -> Bool {
+  begins_as_heading(line) and classify(line).kind is :heading(_, _)
+}
+
+fn begins_as_heading(line: Str) -> Bool { line.starts_with("document ") }
+
 // A line that begins as a heading was meant for one, even if it has no colon. The lines under it
 // mustn't be taken for those of the document above.
 fn broken(line: Str, take problem: Problem) -> Kind {
-  if line.starts_with("document ") { :broken_heading(problem) } else { :broken(problem) }
+  if begins_as_heading(line) { :broken_heading(problem) } else { :broken(problem) }
 }
 
 const carry_advice = Problem { message: "write `carry NAME` or `carry NAME unless CONDITION`" }

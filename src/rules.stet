@@ -133,7 +133,7 @@ pub fn parse(text: Str) -> Rules fails Mistakes {
 
 // A comment that looks like a `document` line ends the document above, which mustn't get its lines.
 fn Reader.read_comment(edit self, number: Int, comment: Str) {
-  if rule_lines.classify(comment).kind is :heading(_, _) {
+  if rule_lines.is_heading(comment) {
     @section = if @section is :top(_) { :top(number) } else { :commented_out(number) }
   }
 }
